@@ -1,0 +1,88 @@
+// Points and straight lines on the ground. Everything is in whole millimeters, so whether a rope
+// touches a fence is decided exactly.
+
+pub const meter = 1000
+
+// This is far beyond any garden, and small enough that no product overflows.
+pub type Coordinate = Int where -100_000 <= it <= 100_000
+
+pub data Point { x: Coordinate, y: Coordinate }
+pub data Segment { from: Point, to: Point }
+
+pub fn Point.new(x: Coordinate, y: Coordinate) -> Point { Point { x, y } }
+
+pub fn Segment.new(from: Point, to: Point) -> Segment { Segment { from, to } }
+
+pub fn squared_distance(a: Point, b: Point) -> Int {
+  (b.x - a.x) * (b.x - a.x) + (b.y - a.y) * (b.y - a.y)
+}
+
+// This is rounded up, so that rounding never lends the goat any rope.
+pub fn distance(a: Point, b: Point) -> Int {
+  claim 0 <= result <= 300_000
+  claim result * result >= (b.x - a.x) * (b.x - a.x) + (b.y - a.y) * (b.y - a.y)
+  claim result == 0 or (result - 1) * (result - 1) < squared_distance(a, b)
+
+  squared = squared_distance(a, b)
+  root = squared.isqrt()
+  if root * root == squared { root } else { root + 1 }
+}
+
+// This is positive on one side of the line, negative on the other, and zero on it.
+pub fn Segment.side_of(self, point: Point) -> Int {
+  (@to.x - @from.x) * (point.y - @from.y) - (@to.y - @from.y) * (point.x - @from.x)
+}
+
+fn Segment.has_to_one_side(self, other: Segment) -> Bool {
+  (first, second) = (@side_of(other.from), @side_of(other.to))
+  (first > 0 and second > 0) or (first < 0 and second < 0)
+}
+
+fn Segment.is_left_of_or_above(self, other: Segment) -> Bool {
+  max(@from.x, @to.x) < min(other.from.x, other.to.x)
+    or max(@from.y, @to.y) < min(other.from.y, other.to.y)
+}
+
+// Whether the two have a point in common. Their ends count, so a rope can't slip through the joint
+// between two fences.
+pub fn Segment.touches(self, other: Segment) -> Bool {
+  if @is_left_of_or_above(other) or other.is_left_of_or_above(self) { return false }
+  not @has_to_one_side(other) and not other.has_to_one_side(self)
+}
+
+// Whether the straight line between two points touches none of the fences.
+pub fn is_clear(from: Point, to: Point, fences: [Segment]) -> Bool {
+  line = Segment { from, to }
+  fences.all(fence => not line.touches(fence))
+}
+
+// Whether the point that's s/n of the way along `a` is also t/n of the way along `b`.
+spec fn meet(a: Segment, b: Segment, s: Int, t: Int, n: Int) -> Bool {
+  n > 0
+    and 0 <= s <= n
+    and 0 <= t <= n
+    and a.from.x * (n - s) + a.to.x * s == b.from.x * (n - t) + b.to.x * t
+    and a.from.y * (n - s) + a.to.y * s == b.from.y * (n - t) + b.to.y * t
+}
+
+// `touches` misses nothing, even where a rope would meet a fence between two whole millimeters.
+pub proof fn a_shared_point_is_a_touch(rope: Segment, fence: Segment, s: Int, t: Int, n: Int) {
+  require meet(rope, fence, s, t, n)
+  claim rope.touches(fence)
+
+  ends_straddle(rope, fence, s, t, n)
+  ends_straddle(fence, rope, t, s, n)
+}
+
+proof fn ends_straddle(a: Segment, b: Segment, s: Int, t: Int, n: Int) {
+  require meet(a, b, s, t, n)
+  claim not a.has_to_one_side(b)
+
+  // The shared point is on a's line, and its side is a weighted mean of the sides of b's ends.
+  (dx, dy) = (a.to.x - a.from.x, a.to.y - a.from.y)
+  x = (b.from.x - a.from.x) * (n - t) + (b.to.x - a.from.x) * t
+  y = (b.from.y - a.from.y) * (n - t) + (b.to.y - a.from.y) * t
+  prove x == dx * s and y == dy * s
+  prove dx * y - dy * x == 0
+  prove a.side_of(b.from) * (n - t) + a.side_of(b.to) * t == dx * y - dy * x
+}
