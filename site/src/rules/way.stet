@@ -1,0 +1,29 @@
+// A way is a line that a taut rope can take: straight legs, from one point to the next.
+import ./geometry { Point, Segment, distance, is_clear }
+
+pub spec fn length_of(points: [Point]) -> Int {
+  claim result >= 0
+
+  if points.size < 2 { return 0 }
+  last = points.size - 1
+  length_of(points[..last]) + distance(points[last - 1], points[last])
+}
+
+pub spec fn avoids(points: [Point], fences: [Segment]) -> Bool {
+  every i in 1..points.size { is_clear(points[i - 1], points[i], fences) }
+}
+
+pub type Way { pub readonly points: List<Point>, pub readonly end: Point, pub readonly length: Int }
+  claim @points.size >= 1 and @end == @points[@points.size - 1]
+  claim @length == length_of(@points)
+
+pub fn Way.new(start: Point) -> Way { Way { points: [start], end: start, length: 0 } }
+
+// This way, and then straight on to `next`.
+pub fn Way.then(self, next: Point) -> Way {
+  claim result.points[0] == @points[0] and result.end == next
+  claim result.length == @length + distance(@end, next)
+
+  if next == @end { return self }
+  Way { points: @points + [next], end: next, length: @length + distance(@end, next) }
+}
