@@ -1,17 +1,45 @@
 // Points and straight lines on the ground. Everything is in whole millimeters, so whether a rope
 // touches a fence is decided exactly.
+import vectors { Vec2, vec2 }
 
 pub const meter = 1000
 
 // This is far beyond any garden, and small enough that no product overflows.
-pub type Coordinate = Int where -100_000 <= it <= 100_000
+const farthest = 100 * meter
+
+pub type Coordinate = Int where -farthest <= it <= farthest
 
 pub data Point { x: Coordinate, y: Coordinate }
 pub data Segment { from: Point, to: Point }
 
 pub fn Point.new(x: Coordinate, y: Coordinate) -> Point { Point { x, y } }
 
+// Floats are for laying out, pointing and drawing. None decides what the rope can reach.
+pub fn Point.vector(self) -> Vec2<F64> { vec2(F64(@x), F64(@y)) }
+
+pub fn Point.nearest(to: Vec2<F64>) -> Point {
+  Point(
+    to.x.round().to_int_clamped(-farthest, farthest),
+    to.y.round().to_int_clamped(-farthest, farthest),
+  )
+}
+
 pub fn Segment.new(from: Point, to: Point) -> Segment { Segment { from, to } }
+
+pub fn line(x1: Coordinate, y1: Coordinate, x2: Coordinate, y2: Coordinate) -> Segment {
+  Segment(Point(x1, y1), Point(x2, y2))
+}
+
+// The spot that's a fraction of the way from one end to the other.
+pub fn Segment.along(self, fraction: F64) -> Vec2<F64> {
+  @from.vector() + (@to.vector() - @from.vector()) * fraction
+}
+
+pub fn Segment.distance_to(self, point: Point) -> F64 {
+  run = @to.vector() - @from.vector()
+  fraction = (point.vector() - @from.vector()).dot(run) / max(run.length_squared(), 1.0)
+  (point.vector() - @along(fraction.clamp(0.0, 1.0))).length()
+}
 
 pub fn squared_distance(a: Point, b: Point) -> Int {
   (b.x - a.x) * (b.x - a.x) + (b.y - a.y) * (b.y - a.y)
@@ -52,8 +80,8 @@ pub fn Segment.touches(self, other: Segment) -> Bool {
 
 // Whether the straight line between two points touches none of the fences.
 pub fn is_clear(from: Point, to: Point, fences: [Segment]) -> Bool {
-  line = Segment { from, to }
-  fences.all(fence => not line.touches(fence))
+  leg = Segment { from, to }
+  fences.all(fence => not leg.touches(fence))
 }
 
 // Whether the point that's s/n of the way along `a` is also t/n of the way along `b`.

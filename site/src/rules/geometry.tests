@@ -1,7 +1,3 @@
-fn line(x1: Coordinate, y1: Coordinate, x2: Coordinate, y2: Coordinate) -> Segment {
-  Segment(Point(x1, y1), Point(x2, y2))
-}
-
 test "a distance is rounded up to the millimeter" {
   expect distance(Point(0, 0), Point(3000, 4000)) == 5000
   expect distance(Point(0, 0), Point(1000, 1000)) == 1415

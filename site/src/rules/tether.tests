@@ -1,10 +1,6 @@
 import math { tau }
 import vectors { Vec2, vec2 }
-import ./geometry { Coordinate }
-
-fn fence(x1: Coordinate, y1: Coordinate, x2: Coordinate, y2: Coordinate) -> Segment {
-  Segment(Point(x1, y1), Point(x2, y2))
-}
+import ./geometry { line }
 
 test "in the open, she reaches a circle, to the millimeter" {
   tether = Tether(Point(0, 0), 5000, [])
@@ -13,7 +9,7 @@ test "in the open, she reaches a circle, to the millimeter" {
 }
 
 test "the rope goes round the nearer end of a fence" {
-  tether = Tether(Point(0, 0), 10_000, [fence(4000, -3000, 4000, 5000)])
+  tether = Tether(Point(0, 0), 10_000, [line(4000, -3000, 4000, 5000)])
   way = tether.way_to(Point(8000, 0)) else panic("there's a way round")
   expect way.points.size == 3 and way.points[1].y == -3001
 
@@ -23,23 +19,21 @@ test "the rope goes round the nearer end of a fence" {
 }
 
 test "the rope doesn't slip through a joint" {
-  corner = [fence(1000, 0, 0, 3000), fence(1000, 0, 0, -3000)]
-  in_line = [fence(1000, 0, 1000, 3000), fence(1000, 0, 1000, -3000)]
+  corner = [line(1000, 0, 0, 3000), line(1000, 0, 0, -3000)]
+  in_line = [line(1000, 0, 1000, 3000), line(1000, 0, 1000, -3000)]
   expect not Tether(Point(0, 0), 5000, each(corner, in_line)).reaches(Point(2000, 0))
 }
 
 test "nothing outside a pen can be reached" {
-  pen = [fence(-900, -900, 900, -900), fence(900, -900, 0, 900), fence(0, 900, -900, -900)]
+  pen = [line(-900, -900, 900, -900), line(900, -900, 0, 900), line(0, 900, -900, -900)]
   expect Tether(Point(0, 0), 50_000, pen).way_to(Point(0, 1000)) is none
 }
 
 // The model works in floats, and lets a rope bend anywhere on a tiny ring round each post.
-fn to_vector(point: Point) -> Vec2<F64> { vec2(F64(point.x), F64(point.y)) }
-
 fn model_is_blocked(a: Vec2<F64>, b: Vec2<F64>, fences: [Segment]) -> Bool {
-  fences.any(barrier => {
-    start = to_vector(barrier.from)
-    along = to_vector(barrier.to) - start
+  fences.any(fence => {
+    start = fence.from.vector()
+    along = fence.to.vector() - start
     slant = (b - a).cross(along)
     (on_rope, on_fence) = ((start - a).cross(along) / slant, (start - a).cross(b - a) / slant)
     0.0 <= on_rope <= 1.0 and -1e-9 <= on_fence <= 1.0 + 1e-9
@@ -47,12 +41,12 @@ fn model_is_blocked(a: Vec2<F64>, b: Vec2<F64>, fences: [Segment]) -> Bool {
 }
 
 fn model_length(stake: Point, target: Point, fences: [Segment]) -> F64 {
-  var spots: List<Vec2<F64>> = [to_vector(stake), to_vector(target)]
-  for barrier in fences {
+  var spots: List<Vec2<F64>> = [stake.vector(), target.vector()]
+  for fence in fences {
     for n in 0..7 {
       angle = 0.1 + tau * F64(n) / 7.0
       offset = vec2(angle.cos(), angle.sin()) * 0.01
-      spots.extend([to_vector(barrier.from) + offset, to_vector(barrier.to) + offset])
+      spots.extend([fence.from.vector() + offset, fence.to.vector() + offset])
     }
   }
 

@@ -1,0 +1,56 @@
+// What the player decides, and the limits on it.
+import ./garden { Garden, Rectangle, hedge }
+import ./geometry { Point, Segment, distance, is_clear, meter }
+import ./tether { Tether }
+
+// The stake and the posts go on a grid of pegs, so that fences join exactly.
+pub const peg_spacing = 250
+pub const longest_fence = 2 * meter
+pub const shortest_rope = meter / 2
+pub const longest_rope = 12 * meter
+pub const rope_step = 100
+
+pub data Plan { stake: Point, rope: Int, fences: List<Segment> = [] }
+
+pub table Objection | message: Str {
+  too_many_fences   | "You've used all of your fences. Move one, or remove one first."
+  odd_rope          | "There's no rope of that length."
+  stake_off_grass   | "The stake has to go in the grass."
+  stake_on_fence    | "The stake and a fence can't stand on the same spot."
+  post_off_pegs     | "A fence has to stay inside the hedge."
+  short_fence       | "Drag a little farther to make a fence."
+  long_fence        | "A fence can't be longer than 2 m."
+  fence_in_shed     | "A fence can't go through the shed."
+}
+
+// Why this plan can't be set out in a garden that has `allowance` fences to spare, if it can't.
+pub fn Plan.objection(self, garden: Garden, allowance: Int) -> Objection? {
+  if @fences.size > allowance { return :too_many_fences }
+  if not (shortest_rope <= @rope <= longest_rope) or @rope % rope_step != 0 { return :odd_rope }
+  if not is_peg(@stake) or not garden.is_grass(@stake) { return :stake_off_grass }
+  for fence in @fences {
+    if not is_peg(fence.from) or not is_peg(fence.to) { return :post_off_pegs }
+    if fence.from == fence.to { return :short_fence }
+    if distance(fence.from, fence.to) > longest_fence { return :long_fence }
+    if garden.shed is some(shed) and enters(fence, shed) { return :fence_in_shed }
+  }
+
+  if is_clear(@stake, @stake, @fences) { none } else { :stake_on_fence }
+}
+
+pub fn is_peg(point: Point) -> Bool {
+  hedge.holds(point) and point.x % peg_spacing == 0 and point.y % peg_spacing == 0
+}
+
+fn enters(fence: Segment, shed: Rectangle) -> Bool {
+  inside = shed.without_edges()
+  inside.holds(fence.from) or not is_clear(fence.from, fence.to, inside.sides())
+}
+
+pub fn Plan.tether(self, garden: Garden) -> Tether {
+  claim result.stake == @stake and result.rope == @rope
+  claim every fence in @fences { result.fences.has(fence) }
+  claim every wall in garden.walls { result.fences.has(wall) }
+
+  Tether(@stake, @rope, @fences + garden.barriers())
+}
