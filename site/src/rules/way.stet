@@ -27,3 +27,7 @@ pub fn Way.then(self, next: Point) -> Way {
   if next == @end { return self }
   Way { points: @points + [next], end: next, length: @length + distance(@end, next) }
 }
+
+pub fn Way.legs(self) -> List<Segment> {
+  List.filled_by(@points.size - 1, i => Segment(@points[i], @points[i + 1]))
+}
