@@ -1,6 +1,6 @@
 import ./garden { Garden }
 import ./geometry { line }
-import ./levels { levels }
+import ./levels
 import ./plan { Plan }
 import ./tangles { Tangle }
 
@@ -44,7 +44,7 @@ fn expect_true_shading(plan: Plan, garden: Garden) {
 }
 
 test "in each garden, what's shaded is what she can reach" {
-  level = levels[each(0..levels.size)]
+  level = levels.all[each(0..levels.all.size)]
   expect_true_shading(level.gardeners_plan, level.garden)
 }
 

@@ -18,7 +18,7 @@ pub data Level {
   gardeners_plan: Plan,
 }
 
-pub const levels: List<Level> = [
+pub const all: List<Level> = [
   cottage,
   potting_shed,
   centerpiece,

@@ -8,8 +8,8 @@ const counted = [
 ]
 
 test "every garden can be won, and its plans keep to its limits" {
-  i = each(0..levels.size)
-  level = levels[i]
+  i = each(0..all.size)
+  level = all[i]
   expect level.opening_plan.objection(level.garden, level.fence_allowance) is none
   expect level.gardeners_plan.objection(level.garden, level.fence_allowance) is none
 
@@ -20,6 +20,4 @@ test "every garden can be won, and its plans keep to its limits" {
   expect (report.tufts_eaten, report.tufts()) == counted[i]
 }
 
-test "no two levels share an id" {
-  expect Set.of(levels.map(level => level.id)).size == levels.size
-}
+test "no two levels share an id" { expect Set.of(all.map(level => level.id)).size == all.size }

@@ -10,11 +10,12 @@ pub const shortest_rope = meter / 2
 pub const longest_rope = 12 * meter
 pub const rope_step = 100
 
-pub data Plan { stake: Point, rope: Int, fences: List<Segment> = [] }
+pub type RopeLength = Int where shortest_rope <= it <= longest_rope and it % rope_step == 0
+
+pub data Plan { stake: Point, rope: RopeLength, fences: List<Segment> = [] }
 
 pub table Objection | message: Str {
   too_many_fences   | "You've used all of your fences. Move one, or remove one first."
-  odd_rope          | "There's no rope of that length."
   stake_off_grass   | "The stake has to go in the grass."
   stake_on_fence    | "The stake and a fence can't stand on the same spot."
   post_off_pegs     | "A fence has to stay inside the hedge."
@@ -26,7 +27,6 @@ pub table Objection | message: Str {
 // Why this plan can't be set out in a garden that has `allowance` fences to spare, if it can't.
 pub fn Plan.objection(self, garden: Garden, allowance: Int) -> Objection? {
   if @fences.size > allowance { return :too_many_fences }
-  if not (shortest_rope <= @rope <= longest_rope) or @rope % rope_step != 0 { return :odd_rope }
   if not is_peg(@stake) or not garden.is_grass(@stake) { return :stake_off_grass }
   for fence in @fences {
     if not is_peg(fence.from) or not is_peg(fence.to) { return :post_off_pegs }

@@ -6,12 +6,8 @@ const yard = Garden {
   shed: Rectangle { left: 6000, top: 1000, right: 8000, bottom: 3000 },
 }
 
-fn objection(
-  stake: Point = Point(4000, 4000),
-  rope: Int = 3000,
-  fences: [Segment] = [],
-) -> Objection? {
-  Plan { stake, rope, fences }.objection(yard, 2)
+fn objection(stake: Point = Point(4000, 4000), fences: [Segment] = []) -> Objection? {
+  Plan { stake, rope: 3000, fences }.objection(yard, 2)
 }
 
 test "the stake goes on a peg in the grass" {
@@ -22,8 +18,8 @@ test "the stake goes on a peg in the grass" {
 }
 
 test "ropes come in tenths of a meter, from 0.5 m to 12 m" {
-  expect objection(rope: each(500, 12_000)) is none
-  expect objection(rope: each(400, 3050, 12_100)) == :odd_rope
+  expect RopeLength.of(each(500, 12_000)) is not none
+  expect RopeLength.of(each(400, 3050, 12_100)) is none
 }
 
 test "fences are few, short and inside the hedge" {

@@ -8,7 +8,7 @@ import ./way { Way, avoids, length_of }
 
 pub type Tether {
   pub readonly stake: Point,
-  pub readonly rope: Int,
+  pub readonly rope: Size,
   pub readonly fences: List<Segment>,
   pub readonly anchors: List<Way>,
 }
@@ -51,7 +51,7 @@ spec fn improves_on(later: [Way], earlier: [Way], fences: [Segment]) -> Bool {
 }
 
 // Each round allows the rope one more bend, until that no longer shortens anything.
-pub fn Tether.new(stake: Point, rope: Int, fences: [Segment]) -> Tether {
+pub fn Tether.new(stake: Point, rope: Size, fences: [Segment]) -> Tether {
   claim result.stake == stake and result.rope == rope and result.fences == fences
 
   var anchors: List<Way> = [Way(stake)]
@@ -141,6 +141,17 @@ pub fn Tether.reaches(self, target: Point) -> Bool {
   @anchors.any(
     anchor => length_by(anchor, target) <= @rope and is_clear(anchor.end, target, @fences)
   )
+}
+
+// Whether the rope can lie along a way, which needn't be the shortest one.
+pub fn Tether.allows(self, way: Way) -> Bool {
+  claim result == (is_laid(way, @stake, @fences) and way.length <= @rope)
+
+  for i in 1..way.points.size {
+    if not is_clear(way.points[i - 1], way.points[i], @fences) { return false }
+  }
+
+  way.points[0] == @stake and way.length <= @rope
 }
 
 // No other way from the stake that bends at posts and avoids the fences is shorter than `way_to`'s.

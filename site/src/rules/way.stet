@@ -20,7 +20,7 @@ pub type Way { pub readonly points: List<Point>, pub readonly end: Point, pub re
 pub fn Way.new(start: Point) -> Way { Way { points: [start], end: start, length: 0 } }
 
 // This way, and then straight on to `next`.
-pub fn Way.then(self, next: Point) -> Way {
+pub fn Way.then(take self, next: Point) -> Way {
   claim result.points[0] == @points[0] and result.end == next
   claim result.length == @length + distance(@end, next)
 
@@ -30,4 +30,28 @@ pub fn Way.then(self, next: Point) -> Way {
 
 pub fn Way.legs(self) -> List<Segment> {
   List.filled_by(@points.size - 1, i => Segment(@points[i], @points[i + 1]))
+}
+
+pub fn Way.through(points: [Point]) -> Way {
+  require points.size >= 1
+
+  var way = Way(points[0])
+  for point in points[1..] { way = way.then(point) }
+  way
+}
+
+// The first `length` millimeters of this way. Its end is rounded, so it may not be quite on the
+// line.
+pub fn Way.cut_to(self, length: Int) -> Way {
+  var way = Way(@points[0])
+  for leg in @legs() {
+    (left, whole) = (max(length - way.length, 0), distance(leg.from, leg.to))
+    if left < whole {
+      return way.then(Point.nearest(leg.along(F64(left) / F64(whole))))
+    }
+
+    way = way.then(leg.to)
+  }
+
+  way
 }

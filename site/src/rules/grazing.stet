@@ -1,0 +1,69 @@
+// The goat partway through her tour.
+import ./geometry { Point, distance }
+import ./lawn { Lawn }
+import ./tether { is_laid }
+import ./tour { Stride, tour_of }
+import ./way { Way }
+
+// She takes a bite at least this often, in millimeters.
+const longest_step = 200
+
+pub type Grazing {
+  pub readonly lawn: Lawn,
+  // The goat is at the end of this.
+  pub readonly rope: Way,
+  pub readonly faces_left: Bool,
+  pub readonly is_done: Bool,
+  // The next stride is the last in the list.
+  strides_left: List<Stride>,
+  into_stride: Int,
+}
+  // The rope is tied to the stake, never touches a fence, and is never stretched.
+  claim is_laid(@rope, @lawn.tether.stake, @lawn.tether.fences)
+  claim @rope.length <= @lawn.tether.rope
+  // She grazes it all.
+  claim if @is_done {
+    every plant in @lawn.standing { not @lawn.tether.reaches(plant.at) }
+  }
+
+// She sets out from the end of `start`, or from the stake if the rope can't lie that way.
+pub fn Grazing.new(take lawn: Lawn, start: Way) -> Grazing {
+  rope = if lawn.tether.allows(start) { start } else { Way(lawn.tether.stake) }
+  strides_left = tour_of(lawn, rope).reversed()
+  Grazing { lawn, rope, faces_left: false, is_done: false, strides_left, into_stride: 0 }
+}
+
+pub fn Grazing.walk(edit self, millimeters: Int) {
+  var left = millimeters
+  while left > 0 and not @strides_left.is_empty() { left -= @step(min(left, longest_step)) }
+  if @strides_left.is_empty() { @finish() }
+}
+
+// Returns how far she went, which is less than `most` if her stride ended first.
+fn Grazing.step(edit self, most: Int) -> Int {
+  stride = @strides_left.last() else return 0
+  length = distance(stride.path.from, stride.path.to)
+  gone = min(most, length - @into_stride)
+  @into_stride += gone
+
+  // Rounding could put her on the wrong side of a post that she brushes. If so, she waits a step.
+  spot = Point.nearest(stride.path.along(F64(@into_stride) / F64(length)))
+  moved = Way.through(stride.bends).then(spot)
+  if @lawn.tether.allows(moved) { @rope = moved }
+  @faces_left = stride.path.to.x < stride.path.from.x
+  @lawn.eat_around(@rope.end)
+
+  if @into_stride == length {
+    _ = @strides_left.pop()
+    @into_stride = 0
+  }
+
+  gone
+}
+
+// Skips the rest of the walk, and leaves the lawn as that would have.
+pub fn Grazing.finish(edit self) {
+  @strides_left.clear()
+  @lawn.eat_all()
+  @is_done = true
+}
