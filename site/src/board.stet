@@ -1,0 +1,41 @@
+// The picture of the garden. It's a stack of canvases, each repainted only when its part changes.
+import browser
+import ./game
+import ./paint/brushes { Pen, blank_pen }
+import ./paint/ground { paint_ground }
+import ./paint/shade { paint_shade }
+
+const most_pixels = 2200
+
+// How wide the picture is, in the screen's own pixels.
+var pixels = 1
+
+fn measure(element: HTMLElement) {
+  @pixels = (F64(element.client_width) * window.device_pixel_ratio).to_int_clamped(1, most_pixels)
+}
+
+fn layer(id: Str) -> Pen? {
+  element = try document.get_element_by_id(id)
+  blank_pen(try element.as<HTMLCanvasElement>(), @pixels)
+}
+
+pub view Board() {
+  task show_ground {
+    restart on @pixels, game.level.id
+
+    await next_draw()
+    if layer("ground") is some(pen) { paint_ground(pen, game.level.garden, game.plants) }
+  }
+
+  task show_shade {
+    restart on @pixels, game.tether
+
+    await next_draw()
+    if layer("shade") is some(pen) { paint_shade(pen, game.arcs) }
+  }
+
+  <div class="board" on.mount={ResizeObserver(_ => measure(element)).observe(element)}>
+    <canvas id="ground"></canvas>
+    <canvas id="shade"></canvas>
+  </div>
+}
