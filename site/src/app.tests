@@ -1,16 +1,16 @@
-import test_tabs { css }
+import test_tabs { BrowserTab, css, wait }
 import ./hands { color_of, is_shaded, open_garden }
 
 with test_tabs
 
-// The first garden opens with the stake at (3750, 4500), 4 m of rope, and a fence from (5250, 3000)
-// to (5500, 4750). Those posts are 2122 mm and 1768 mm from the stake.
+// The first garden opens with the stake at (2750, 4000), 4 m of rope, and a fence from (3500, 2750)
+// to (4250, 4500). Those posts are 1458 mm and 1582 mm from the stake.
 
 test "the shade is a circle in the open, and a smaller, warmer arc behind the fence" {
   tab = open_garden()
-  expect is_shaded(tab, 3750, 600) and not is_shaded(tab, 3750, 400)
-  expect is_shaded(tab, 6900, 3200) and not is_shaded(tab, 7250, 3100)
-  expect color_of(tab, "#shade", 6000, 4300).g < color_of(tab, "#shade", 4500, 4300).g - 20
+  expect is_shaded(tab, 1750, 250) and not is_shaded(tab, 1250, 150)
+  expect is_shaded(tab, 6300, 3400) and not is_shaded(tab, 6550, 3400)
+  expect color_of(tab, "#shade", 5000, 4000).g < color_of(tab, "#shade", 3000, 4300).g - 10
 }
 
 test "the shade follows the length of the rope" {
@@ -18,9 +18,31 @@ test "the shade follows the length of the rope" {
   tab.type("Rope", "2000")
   tab.click("Longer rope")
   expect tab.texts(css("#rope-length")) == ["2.1 m"]
-  expect is_shaded(tab, 3750, 2450) and not is_shaded(tab, 3750, 2300)
+  expect is_shaded(tab, 2750, 1960) and not is_shaded(tab, 2750, 1800)
 
   tab.type("Rope", "600")
   tab.click("Shorter rope")
   expect tab.texts(css("#rope-length")) == ["0.5 m"] and tab.is_disabled("Shorter rope")
+}
+
+test "the rope is drawn round the end of the fence, and not through it" {
+  tab = open_garden()
+
+  // It hangs 150 mm above the line from the stake to the post at (4250, 4500).
+  expect color_of(tab, "#scene", 3500, 4100).a == 255
+  expect color_of(tab, "#scene", 3400, 3740).a == 0
+}
+
+// The mark is the only thing near a tulip that's almost black.
+fn has_mark(tab: BrowserTab, x: Int, y: Int) -> Bool {
+  colors = [90, 105, 120].map(right => color_of(tab, "#scene", x + right, y - 220))
+  colors.any(color => color.a == 255 and color.r < 90 and color.g < 90)
+}
+
+test "a tulip is marked only while she can reach it" {
+  tab = open_garden()
+  expect has_mark(tab, 6430, 3804) and not has_mark(tab, 7070, 3804)
+  tab.type("Rope", "3000")
+  wait(200ms)
+  expect not has_mark(tab, 6430, 3804)
 }

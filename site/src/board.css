@@ -8,5 +8,3 @@
 }
 
 canvas { position: absolute; inset: 0; width: 100%; height: 100% }
-
-#shade { opacity: 0.55 }

@@ -2,13 +2,24 @@
 import browser
 import ./game
 import ./paint/brushes { Pen, blank_pen }
+import ./paint/goat { Goat }
 import ./paint/ground { paint_ground }
+import ./paint/scene { Scene, paint_scene }
 import ./paint/shade { paint_shade }
 
 const most_pixels = 2200
 
 // How wide the picture is, in the screen's own pixels.
 var pixels = 1
+
+live planning_scene = Scene {
+  garden: game.level.garden,
+  plan: game.plan,
+  lawn: game.outcome,
+  doom: :in_reach,
+  rope: game.waiting_rope,
+  goat: Goat { mood: :straining, faces_left: game.waiting_rope.ends_leftward() },
+}
 
 fn measure(element: HTMLElement) {
   @pixels = (F64(element.client_width) * window.device_pixel_ratio).to_int_clamped(1, most_pixels)
@@ -34,8 +45,18 @@ pub view Board() {
     if layer("shade") is some(pen) { paint_shade(pen, game.arcs) }
   }
 
+  task show_scene {
+    loop {
+      now = await Window.next_frame()
+      is_still = Window.matches_media("(prefers-reduced-motion: reduce)")
+      pen = layer("scene") else continue
+      paint_scene(pen, @planning_scene, if is_still { 0.0 } else { now / 1000.0 })
+    }
+  }
+
   <div class="board" on.mount={ResizeObserver(_ => measure(element)).observe(element)}>
     <canvas id="ground"></canvas>
     <canvas id="shade"></canvas>
+    <canvas id="scene"></canvas>
   </div>
 }

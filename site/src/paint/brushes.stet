@@ -64,3 +64,14 @@ pub fn stroke(pen: Pen, shape: Str, color: Str, width: F64) {
 
 // A number from 0 up to 1 that looks random, but is always the same for the same spot.
 pub fn scatter(x: F64, y: F64) -> F64 { ((x * 0.0129 + y * 0.0782).sin() * 43758.5).floor_mod(1.0) }
+
+pub const shadow = "rgb(15 45 20 / 0.3)"
+
+// Paints a figure that's measured in centimeters from its foot.
+pub fn stand_at(pen: Pen, foot: Vec2<F64>, paint: fn()) {
+  pen.save()
+  pen.translate(foot.x, foot.y)
+  pen.scale(10, 10)
+  paint()
+  pen.restore()
+}

@@ -37,6 +37,16 @@ pub fn Lawn.new(take tether: Tether, plants: [Plant]) -> Lawn {
   Lawn { tether, original: plants, standing: plants, eaten: [] }
 }
 
+// The lawn once she has finished with it.
+pub fn Lawn.grazed(tether: Tether, plants: [Plant]) -> Lawn {
+  claim result.original == plants and result.tether == tether
+  claim every plant in result.standing { not result.tether.reaches(plant.at) }
+
+  var lawn = Lawn(tether, plants)
+  lawn.eat_all()
+  lawn
+}
+
 // She doesn't bite through a fence, even at something that she could walk round to.
 pub fn can_bite(goat: Point, plant: Point, fences: [Segment]) -> Bool {
   squared_distance(goat, plant) <= bite_radius * bite_radius and is_clear(goat, plant, fences)

@@ -41,9 +41,9 @@ const cottage = Level {
   fence_allowance: 2,
   targets: Targets { bronze: 62, silver: 70, gold: 77 },
   opening_plan: Plan {
-    stake: Point(3750, 4500),
+    stake: Point(2750, 4000),
     rope: 4000,
-    fences: [line(5250, 3000, 5500, 4750)],
+    fences: [line(3500, 2750, 4250, 4500)],
   },
   gardeners_plan: Plan {
     stake: Point(2000, 7750),

@@ -13,8 +13,7 @@ test "every garden can be won, and its plans keep to its limits" {
   expect level.opening_plan.objection(level.garden, level.fence_allowance) is none
   expect level.gardeners_plan.objection(level.garden, level.fence_allowance) is none
 
-  var lawn = Lawn(level.gardeners_plan.tether(level.garden), level.garden.plants())
-  lawn.eat_all()
+  lawn = Lawn.grazed(level.gardeners_plan.tether(level.garden), level.garden.plants())
   report = Report(lawn)
   expect report.rosette(level.targets) == :gold
   expect (report.tufts_eaten, report.tufts()) == counted[i]

@@ -10,9 +10,7 @@ fn graze_row(rope: Int) -> Report {
     :tuft, :tuft, :tulip(:ballerina), :tulip(:red_emperor), :tulip(:ballerina), :tuft,
   ]
   plants = List.filled_by(kinds.size, i => Plant { at: Point(1000 + i * 1000, 0), kind: kinds[i] })
-  var lawn = Lawn(Tether(Point(0, 0), rope, []), plants)
-  lawn.eat_all()
-  Report(lawn)
+  Report(Lawn.grazed(Tether(Point(0, 0), rope, []), plants))
 }
 
 test "a rosette is won by meeting its target exactly" {

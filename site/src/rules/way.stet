@@ -55,3 +55,5 @@ pub fn Way.cut_to(self, length: Int) -> Way {
 
   way
 }
+
+pub fn Way.ends_leftward(self) -> Bool { @legs().last() is some(leg) and leg.to.x < leg.from.x }
