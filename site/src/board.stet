@@ -1,11 +1,14 @@
 // The picture of the garden. It's a stack of canvases, each repainted only when its part changes.
 import browser
+import ./editor
 import ./game
 import ./paint/brushes { Pen, blank_pen }
 import ./paint/goat { Goat }
 import ./paint/ground { paint_ground }
 import ./paint/scene { Scene, paint_scene }
 import ./paint/shade { paint_shade }
+import ./pointer
+import ./survey
 
 const most_pixels = 2200
 
@@ -14,11 +17,12 @@ var pixels = 1
 
 live planning_scene = Scene {
   garden: game.level.garden,
-  plan: game.plan,
-  lawn: game.outcome,
+  plan: editor.draft,
+  selected: editor.selected,
+  lawn: survey.outcome,
   doom: :in_reach,
-  rope: game.waiting_rope,
-  goat: Goat { mood: :straining, faces_left: game.waiting_rope.ends_leftward() },
+  rope: survey.waiting_rope,
+  goat: Goat { mood: :straining, faces_left: survey.waiting_rope.ends_leftward() },
 }
 
 fn measure(element: HTMLElement) {
@@ -35,14 +39,14 @@ pub view Board() {
     restart on @pixels, game.level.id
 
     await next_draw()
-    if layer("ground") is some(pen) { paint_ground(pen, game.level.garden, game.plants) }
+    if layer("ground") is some(pen) { paint_ground(pen, game.level.garden, survey.plants) }
   }
 
   task show_shade {
-    restart on @pixels, game.tether
+    restart on @pixels, survey.tether
 
     await next_draw()
-    if layer("shade") is some(pen) { paint_shade(pen, game.arcs) }
+    if layer("shade") is some(pen) { paint_shade(pen, survey.arcs) }
   }
 
   task show_scene {
@@ -54,7 +58,16 @@ pub view Board() {
     }
   }
 
-  <div class="board" on.mount={ResizeObserver(_ => measure(element)).observe(element)}>
+  <div
+    class="board"
+    class.can-grab={editor.grip is some(grip) and grip != :grass}
+    on.pointerdown={pointer.down(event)}
+    on.pointermove={pointer.move(event)}
+    on.pointerup={pointer.up(event)}
+    on.pointercancel={pointer.cancel(event)}
+    on.pointerleave={editor.leave()}
+    on.mount={ResizeObserver(_ => measure(element)).observe(element)}
+  >
     <canvas id="ground"></canvas>
     <canvas id="shade"></canvas>
     <canvas id="scene"></canvas>

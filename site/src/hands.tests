@@ -20,3 +20,35 @@ pub fn color_of(tab: BrowserTab, layer: Str, x: Int, y: Int) -> TestColor {
 }
 
 pub fn is_shaded(tab: BrowserTab, x: Int, y: Int) -> Bool { color_of(tab, "#shade", x, y).a > 0 }
+
+pub fn point(tab: BrowserTab, x: Int, y: Int) {
+  (left, top) = pixel_of(tab, x, y)
+  tab.point_at(css(".board"), left, top)
+}
+
+pub fn start_drag(tab: BrowserTab, from: (Int, Int), to: (Int, Int)) {
+  point(tab, from.0, from.1)
+  tab.pointer_down()
+  point(tab, to.0, to.1)
+}
+
+pub fn drag(tab: BrowserTab, from: (Int, Int), to: (Int, Int)) {
+  start_drag(tab, from, to)
+  tab.pointer_up()
+}
+
+pub fn click_at(tab: BrowserTab, x: Int, y: Int) { drag(tab, (x, y), (x, y)) }
+
+// These look for the stake's red cap, and for the knob on a post, which is blue or yellow.
+pub fn shows_stake(tab: BrowserTab, x: Int, y: Int) -> Bool {
+  wait(100ms)
+  color_of(tab, "#scene", x, y - 530) == TestColor { r: 232, g: 73, b: 47, a: 255 }
+}
+
+pub fn shows_post(tab: BrowserTab, x: Int, y: Int) -> Bool {
+  wait(100ms)
+  color = color_of(tab, "#scene", x, y - 410)
+  (color.r, color.g, color.b) is (191, 231, 245) | (255, 217, 59)
+}
+
+pub fn text_of(tab: BrowserTab, selector: Str) -> Text { tab.texts(css(selector)).join(" | ") }

@@ -2,3 +2,5 @@
 .rope .caption { grid-column: 1 / -1 }
 .rope input { width: 100%; min-width: 0 }
 .rope label { font: inherit }
+
+.stock { display: flex; justify-content: space-between; align-items: center }

@@ -14,9 +14,18 @@ const rope_height = 150.0
 const picket_spacing = 190
 const stone_spacing = 170
 const fence_color = "#bfe7f5"
+const selected_color = "#ffd93b"
 
 // `doom` is how to show the tulips that `lawn` has as eaten.
-pub data Scene { garden: Garden, plan: Plan, lawn: Lawn, doom: Fate, rope: Way, goat: Goat }
+pub data Scene {
+  garden: Garden,
+  plan: Plan,
+  selected: Int?,
+  lawn: Lawn,
+  doom: Fate,
+  rope: Way,
+  goat: Goat,
+}
 
 type Shape =
   | tulip(Variety, Fate)
@@ -63,7 +72,12 @@ fn figures_of(scene: Scene) -> List<Figure> {
     figures.append(spots_along(wall, stone_spacing).map(foot => Figure { foot, shape: :stones }))
   }
 
-  for fence in scene.plan.fences { figures.append(fence_parts(fence, fence_color)) }
+  for i, fence in scene.plan.fences {
+    figures.append(
+      fence_parts(fence, if scene.selected == i { selected_color } else { fence_color })
+    )
+  }
+
   if scene.garden.shed is some(shed) {
     figures.push(Figure { foot: vec2(F64(shed.left), F64(shed.bottom)), shape: :shed(shed) })
   }

@@ -3,7 +3,7 @@
 import ./garden { Bed, Garden, Rectangle }
 import ./geometry { Point, line }
 import ./lawn { Variety }
-import ./plan { Plan }
+import ./plan { Objection, Plan }
 import ./report { Targets }
 
 pub data Level {
@@ -16,6 +16,10 @@ pub data Level {
   targets: Targets,
   opening_plan: Plan,
   gardeners_plan: Plan,
+}
+
+pub fn Level.objection_to(self, plan: Plan) -> Objection? {
+  plan.objection(@garden, @fence_allowance)
 }
 
 pub const all: List<Level> = [

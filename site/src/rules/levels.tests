@@ -10,8 +10,8 @@ const counted = [
 test "every garden can be won, and its plans keep to its limits" {
   i = each(0..all.size)
   level = all[i]
-  expect level.opening_plan.objection(level.garden, level.fence_allowance) is none
-  expect level.gardeners_plan.objection(level.garden, level.fence_allowance) is none
+  expect level.objection_to(level.opening_plan) is none
+  expect level.objection_to(level.gardeners_plan) is none
 
   lawn = Lawn.grazed(level.gardeners_plan.tether(level.garden), level.garden.plants())
   report = Report(lawn)

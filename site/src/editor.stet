@@ -1,0 +1,70 @@
+// The player's edits to the plan. Any other edit ends a drag that's under way, so that letting go
+// can't bring back an older plan.
+import ./game
+import ./rules/geometry { Point }
+import ./rules/gesture { Gesture, Grip, grip_at, nearest_peg }
+import ./rules/plan { Objection, Plan, RopeLength }
+
+pub var held: Gesture? = none
+pub var selected: Int? = none
+pub var objection: Objection? = none
+var hovered: Grip? = none
+
+pub live draft = @held?.draft else game.plan
+pub live grip: Grip? = if @held is some(held) { held.grip } else { @hovered }
+pub live fences_left = game.level.fence_allowance - @draft.fences.size
+
+pub fn press(point: Point, leeway: F64) {
+  @held = Gesture(game.plan, point, leeway, selected: @selected)
+  @objection = none
+}
+
+pub fn move_to(point: Point, leeway: F64) {
+  if edit @held is some(held) {
+    held.drag_to(point, game.level)
+    @objection = held.objection
+  } else {
+    @hovered = grip_at(game.plan, point, leeway, selected: @selected)
+  }
+}
+
+pub fn leave() { @hovered = none }
+
+// A click selects a fence. On the grass it ends the selection, or else moves the stake.
+pub fn release(point: Point) {
+  ended = @held.take() else return
+  if ended.is_drag {
+    game.adopt(ended.draft)
+    if ended.draft != ended.before { @objection = none }
+  } else if ended.grip == :grass and @selected is none {
+    propose(Plan { ..game.plan, stake: nearest_peg(point) })
+  }
+
+  @selected = ended.grip.fence_index()
+}
+
+pub fn let_go() {
+  @held = none
+  @selected = none
+  @objection = none
+  @hovered = none
+}
+
+pub fn propose(next: Plan) {
+  let_go()
+  @objection = game.level.objection_to(next)
+  if @objection is none { game.adopt(next) }
+}
+
+pub fn set_rope(length: Int) {
+  rope = RopeLength.of(length) else return
+  propose(Plan { ..game.plan, rope })
+}
+
+// Removes the selected fence, or else the newest.
+pub fn remove_fence() {
+  var next = copy game.plan
+  if next.fences.is_empty() { return }
+  _ = next.fences.remove(@selected else (next.fences.size - 1))
+  propose(next)
+}
