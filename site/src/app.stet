@@ -1,7 +1,6 @@
 import ./board { Board }
-import ./game
 import ./hint { Hint }
-import ./planner { Planner }
+import ./panel { Panel }
 
 view Page() {
   <main>
@@ -10,9 +9,6 @@ view Page() {
       <p>"She eats all she can reach. Spare the tulips."</p>
     </header>
     <div class="garden"><Board/><Hint/></div>
-    <aside>
-      <hgroup><h2>{game.level.title}</h2><p>{game.level.advice}</p></hgroup>
-      <Planner/>
-    </aside>
+    <Panel/>
   </main>
 }

@@ -14,3 +14,7 @@ canvas { position: absolute; inset: 0; width: 100%; height: 100% }
 
 .can-grab { cursor: grab }
 .can-grab:active { cursor: grabbing }
+
+/* Once she's loose, the lawn itself shows her reach. */
+.loose { cursor: default; touch-action: auto }
+.loose #shade { opacity: 0; transition: opacity 0.8s }

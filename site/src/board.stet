@@ -3,27 +3,18 @@ import browser
 import ./editor
 import ./game
 import ./paint/brushes { Pen, blank_pen }
-import ./paint/goat { Goat }
-import ./paint/ground { paint_ground }
-import ./paint/scene { Scene, paint_scene }
+import ./paint/ground
+import ./paint/scene { paint_scene }
 import ./paint/shade { paint_shade }
+import ./pasture
 import ./pointer
+import ./staging
 import ./survey
 
 const most_pixels = 2200
 
 // How wide the picture is, in the screen's own pixels.
 var pixels = 1
-
-live planning_scene = Scene {
-  garden: game.level.garden,
-  plan: editor.draft,
-  selected: editor.selected,
-  lawn: survey.outcome,
-  doom: :in_reach,
-  rope: survey.waiting_rope,
-  goat: Goat { mood: :straining, faces_left: survey.waiting_rope.ends_leftward() },
-}
 
 fn measure(element: HTMLElement) {
   @pixels = (F64(element.client_width) * window.device_pixel_ratio).to_int_clamped(1, most_pixels)
@@ -34,12 +25,30 @@ fn layer(id: Str) -> Pen? {
   blank_pen(try element.as<HTMLCanvasElement>(), @pixels)
 }
 
+fn paint_ground(pen: Pen) {
+  ground.paint_turf(pen)
+  if pasture.outing is some(outing) {
+    if outing.is_done {
+      ground.paint_mown(pen, survey.arcs)
+    } else {
+      ground.paint_bites(pen, outing.lawn.eaten)
+    }
+
+    ground.paint_tufts(pen, outing.lawn.standing, outing.lawn.eaten)
+  } else {
+    ground.paint_tufts(pen, survey.plants, [])
+  }
+
+  for bed in game.level.garden.beds { ground.paint_bed(pen, bed) }
+  ground.paint_hedge(pen)
+}
+
 pub view Board() {
   task show_ground {
-    restart on @pixels, game.level.id
+    restart on @pixels, game.level.id, pasture.phase, pasture.outing?.lawn.eaten.size
 
     await next_draw()
-    if layer("ground") is some(pen) { paint_ground(pen, game.level.garden, survey.plants) }
+    if layer("ground") is some(pen) { paint_ground(pen) }
   }
 
   task show_shade {
@@ -52,14 +61,18 @@ pub view Board() {
   task show_scene {
     loop {
       now = await Window.next_frame()
-      is_still = Window.matches_media("(prefers-reduced-motion: reduce)")
       pen = layer("scene") else continue
-      paint_scene(pen, @planning_scene, if is_still { 0.0 } else { now / 1000.0 })
+      paint_scene(
+        pen,
+        staging.current,
+        if pasture.prefers_stillness() { 0.0 } else { now / 1000.0 },
+      )
     }
   }
 
   <div
     class="board"
+    class.loose={pasture.phase != :planning}
     class.can-grab={editor.grip is some(grip) and grip != :grass}
     on.pointerdown={pointer.down(event)}
     on.pointermove={pointer.move(event)}

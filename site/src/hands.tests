@@ -52,3 +52,8 @@ pub fn shows_post(tab: BrowserTab, x: Int, y: Int) -> Bool {
 }
 
 pub fn text_of(tab: BrowserTab, selector: Str) -> Text { tab.texts(css(selector)).join(" | ") }
+
+pub fn graze_at_once(tab: BrowserTab) {
+  tab.click("Let her graze")
+  tab.click("Skip to the end")
+}

@@ -1,9 +1,10 @@
 // The line under the garden, which says what a drag would do or why it didn't.
 import ./editor
+import ./pasture
 
 pub view Hint() {
   <p class="hint" class.objection={editor.objection is not none} role="status">
-    {editor.objection?.message else @advice}
+    if pasture.phase == :planning { {editor.objection?.message else @advice} }
   </p>
 }
 

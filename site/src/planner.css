@@ -4,3 +4,14 @@
 .rope label { font: inherit }
 
 .stock { display: flex; justify-content: space-between; align-items: center }
+
+.warning-light {
+  --tone: var(--leaf);
+  display: grid;
+  padding: 0.5rem 0.8rem;
+  border-radius: 12px;
+  background: color-mix(in srgb, var(--tone) 10%, var(--panel));
+}
+
+.warning-light.is-on { --tone: var(--tulip) }
+.warning-light b { color: var(--tone) }

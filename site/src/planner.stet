@@ -2,12 +2,35 @@
 import icons { Icon }
 import ./editor
 import ./game
+import ./pasture
 import ./rules/plan { longest_rope, rope_step, shortest_rope }
+import ./survey
 import ./words { in_meters }
 
 pub view Planner() {
+  <Warning/>
   <RopeControl/>
   <FenceStock/>
+}
+
+view Warning() {
+  in_reach = pasture.tally.tulips_lost()
+
+  <p class="warning-light" class.is-on={in_reach > 0} role="status">
+    <b id="danger">
+      if in_reach > 0 {
+        "She can reach {in_reach.with_noun("tulip")}!"
+      } else {
+        "The tulips are safe."
+      }
+    </b>
+    <span id="nearest">
+      match survey.way_to_tulip {
+        some(way) => "The nearest takes {in_meters(way.length)} of rope."
+        none => "There's no way to them at all."
+      }
+    </span>
+  </p>
 }
 
 view FenceStock() {

@@ -2,6 +2,7 @@
 import vectors { vec2 }
 import ./editor
 import ./paint/brushes { margin, picture_height, picture_width }
+import ./pasture
 import ./rules/geometry { Point }
 
 // How far off a press may be, in pixels.
@@ -11,12 +12,14 @@ const finger_leeway = 18.0
 var pressed_id = 0
 
 pub fn down(event: PointerEvent) {
+  if pasture.phase != :planning { return }
   if event.button != 0 or (event.touch and editor.held is not none) { return }
   @pressed_id = event.id
   editor.press(point_of(event), leeway_of(event))
 }
 
 pub fn move(event: PointerEvent) {
+  if pasture.phase != :planning { return }
   if editor.held is none or event.id == @pressed_id {
     editor.move_to(point_of(event), leeway_of(event))
   }

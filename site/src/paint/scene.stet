@@ -16,13 +16,11 @@ const stone_spacing = 170
 const fence_color = "#bfe7f5"
 const selected_color = "#ffd93b"
 
-// `doom` is how to show the tulips that `lawn` has as eaten.
 pub data Scene {
   garden: Garden,
   plan: Plan,
   selected: Int?,
-  lawn: Lawn,
-  doom: Fate,
+  tulips: List<Figure>,
   rope: Way,
   goat: Goat,
 }
@@ -37,7 +35,7 @@ type Shape =
   | shed(Rectangle)
   | goat(Goat)
 
-data Figure { foot: Vec2<F64>, shape: Shape }
+pub type Figure { foot: Vec2<F64>, shape: Shape }
 
 pub fn paint_scene(pen: Pen, scene: Scene, seconds: F64) {
   for fence in scene.plan.fences + scene.garden.walls {
@@ -67,7 +65,7 @@ fn paint_rope(pen: Pen, rope: Way) {
 }
 
 fn figures_of(scene: Scene) -> List<Figure> {
-  var figures = tulips(scene.lawn.standing, :safe) + tulips(scene.lawn.eaten, scene.doom)
+  var figures = scene.tulips
   for wall in scene.garden.walls {
     figures.append(spots_along(wall, stone_spacing).map(foot => Figure { foot, shape: :stones }))
   }
@@ -85,6 +83,11 @@ fn figures_of(scene: Scene) -> List<Figure> {
   figures.push(Figure { foot: scene.plan.stake.vector(), shape: :stake })
   figures.push(Figure { foot: scene.rope.end.vector(), shape: :goat(scene.goat) })
   figures
+}
+
+// `doom` is how to show those that the lawn has as eaten.
+pub fn tulips_on(lawn: Lawn, doom: Fate) -> List<Figure> {
+  tulips(lawn.standing, :safe) + tulips(lawn.eaten, doom)
 }
 
 fn tulips(plants: [Plant], fate: Fate) -> List<Figure> {

@@ -1,0 +1,54 @@
+// The goat, from when she's let loose until the player goes back to the plan.
+import ./editor
+import ./rules/grazing { Grazing }
+import ./rules/lawn { Lawn }
+import ./rules/report { Report }
+import ./survey
+
+// She starts at a stroll and works up an appetite. These are in millimeters a millisecond.
+const first_speed = 2.5
+const top_speed = 11.0
+const acceleration = 0.0014
+
+// A hidden tab gets no frames, and she shouldn't leap ahead when it's shown again.
+const longest_frame = 100.0
+
+pub type Phase = planning | grazing | done
+
+pub var outing: Grazing? = none
+
+pub live phase: Phase = match @outing?.is_done {
+  none => :planning
+  some(false) => :grazing
+  some(true) => :done
+}
+
+// This is a forecast until she's let loose, and then a running count.
+pub live tally = if @outing is some(outing) { Report(outing.lawn) } else { Report(survey.outcome) }
+
+pub fn prefers_stillness() -> Bool { Window.matches_media("(prefers-reduced-motion: reduce)") }
+
+pub fn let_loose() {
+  editor.let_go()
+  @outing = Grazing(Lawn(survey.tether, survey.plants), survey.waiting_rope)
+  if prefers_stillness() { skip_to_end() }
+}
+
+pub fn skip_to_end() {
+  if edit @outing is some(outing) { outing.finish() }
+}
+
+pub fn back_to_plan() { @outing = none }
+
+task graze {
+  run while @phase == :grazing
+
+  var last_frame = await Window.next_frame(), speed = first_speed
+  loop {
+    now = await Window.next_frame()
+    elapsed = min(now - last_frame, longest_frame)
+    last_frame = now
+    speed = min(speed + acceleration * elapsed, top_speed)
+    if edit @outing is some(outing) { outing.walk((speed * elapsed).to_int_clamped()) }
+  }
+}

@@ -1,0 +1,73 @@
+// The counts of tufts and tulips here were worked out by a separate program.
+import test_tabs { BrowserTab, becomes_true, wait }
+import ./hands { click_at, color_of, drag, graze_at_once, open_garden, shows_stake, text_of }
+
+with test_tabs
+
+fn looks_mown(tab: BrowserTab, x: Int, y: Int) -> Bool { color_of(tab, "#ground", x, y).r > 140 }
+
+test "the forecast warns of tulips just when the rope is long enough" {
+  tab = open_garden()
+  expect text_of(tab, "#score, #danger") == "Lawn in reach 56% | She can reach 3 tulips!"
+  expect text_of(tab, ".targets li") == "Bronze 62% | Silver 70% | Gold 77%"
+  expect text_of(tab, "#nearest") == "The nearest takes 3.9 m of rope."
+  tab.click("Shorter rope")
+  expect text_of(tab, "#danger") == "She can reach 3 tulips!"
+  tab.click("Shorter rope")
+  expect text_of(tab, "#danger") == "The tulips are safe."
+}
+
+test "she grazes bit by bit, and leaves a mown lawn and a list of the flowers lost" {
+  set_time_limit(120s)
+  tab = open_garden()
+  tab.click("Let her graze")
+  expect text_of(tab, "#tufts") == "0 eaten + 1,952 standing = 1,952 tufts"
+  wait(3s)
+  counts =
+    text_of(tab, "#tufts b").replace(",", "").split('|').list().filter_map(it => it.trim().to_int())
+  expect 0 < counts[0] < 1000 and counts[0] + counts[1] == 1952
+
+  expect becomes_true(20s, () => tab.is_visible("Try again"))
+  expect text_of(tab, "#score, h3") == "Lawn mown 56% | Oh no, the tulips!"
+  expect text_of(tab, "#tufts") == "1,100 eaten + 852 standing = 1,952 tufts"
+  expect text_of(tab, "#lost, .losses li") == "Flowers lost 3 | Red Emperor 3 of 19"
+  expect looks_mown(tab, 5000, 4000) and not looks_mown(tab, 7000, 5000)
+}
+
+test "the plan is fixed while she's loose, and the lawn grows back for another try" {
+  tab = open_garden()
+  tab.type("Rope", "3000")
+  tab.click("Let her graze")
+  click_at(tab, 8000, 7000)
+  tab.click("Skip to the end")
+  expect text_of(tab, ".verdict") == "Still rather shaggy Another 28% would win bronze."
+  expect text_of(tab, "#lost, .losses li") == "Flowers lost None"
+
+  tab.click("Try again")
+  expect shows_stake(tab, 2750, 4000) and not looks_mown(tab, 2000, 4000)
+  expect text_of(tab, "#score") == "Lawn in reach 34%"
+}
+
+test "a good plan, drawn by hand, wins gold" {
+  tab = open_garden()
+  tab.click("Remove last")
+  drag(tab, (6000, 2000), (6000, 4000))
+  drag(tab, (8000, 4000), (6000, 4000))
+  click_at(tab, 2000, 7750)
+  tab.type("Rope", "7800")
+  graze_at_once(tab)
+  expect text_of(tab, "#score, h3") == "Lawn mown 80% | Gold rosette!"
+}
+
+test "a double click doesn't skip the show" {
+  tab = open_garden()
+  tab.double_click("Let her graze")
+  expect tab.is_visible("Skip to the end")
+}
+
+test "someone who prefers less motion goes straight to the verdict" {
+  tab = open_garden()
+  tab.set_reduced_motion(true)
+  tab.click("Let her graze")
+  expect text_of(tab, "#score") == "Lawn mown 56%"
+}

@@ -1,0 +1,34 @@
+// What stands in the garden at this moment.
+import ./editor
+import ./game
+import ./paint/goat { Goat }
+import ./paint/scene { Scene }
+import ./pasture
+import ./rules/grazing { Grazing }
+import ./rules/lawn { is_tuft }
+import ./survey
+
+pub live current = if pasture.outing is some(outing) { grazing_scene(outing) } else { @planning }
+
+live planning = Scene {
+  garden: game.level.garden,
+  plan: editor.draft,
+  selected: editor.selected,
+  tulips: scene.tulips_on(survey.outcome, :in_reach),
+  rope: survey.waiting_rope,
+  goat: Goat { mood: :straining, faces_left: survey.waiting_rope.ends_leftward() },
+}
+
+fn grazing_scene(outing: Grazing) -> Scene {
+  last_tulip = outing.lawn.eaten.last_where(plant => not is_tuft(plant))
+  Scene {
+    ..@planning,
+    tulips: scene.tulips_on(outing.lawn, :eaten),
+    rope: outing.rope,
+    goat: Goat {
+      mood: if outing.is_done { :content } else { :trotting },
+      faces_left: outing.faces_left,
+      trophy: if last_tulip?.kind is some(:tulip(variety)) { variety.color } else { none },
+    },
+  }
+}

@@ -1,0 +1,65 @@
+// What the goat has eaten, and what the gardener makes of it.
+import ./game
+import ./meter { Ribbon }
+import ./pasture
+import ./rules/report { Report, Rosette, Targets }
+
+pub view Verdict() {
+  tally = pasture.tally
+
+  <div class="verdict" role="status">
+    if pasture.phase == :done {
+      if tally.rosette(game.level.targets) is some(rosette) {
+        <span class="prize"><Ribbon rosette={rosette}/></span>
+      }
+      (headline, remark) = judgment(tally, game.level.targets)
+      <div><h3>{headline}</h3><p>{remark}</p></div>
+    } else {
+      <div><h3>"Munch, munch…"</h3><p>"She won't stop while there's anything in reach."</p></div>
+    }
+  </div>
+}
+
+fn judgment(tally: Report, targets: Targets) -> (Text, Text) {
+  if tally.tulips_lost() > 0 {
+    return ("Oh no, the tulips!", "There's no rosette unless she leaves every one standing.")
+  }
+
+  percent = tally.percent_mown()
+  headline = tally.rosette(targets).map(won => "{won.title} rosette!") else "Still rather shaggy"
+  remark = match Rosette.all.first_where(rosette => percent < targets.percent_for(rosette)) {
+    some(next) => "Another {targets.percent_for(next) - percent}% would win {next.name}."
+    none => "The gardener is thinking of selling the mower."
+  }
+
+  (headline, remark)
+}
+
+pub view Damage() {
+  tally = pasture.tally
+
+  <div class="damage">
+    <p id="tufts">
+      <b>{tally.tufts_eaten.with_commas()}</b> " eaten + "
+      <b>{tally.tufts_standing.with_commas()}</b> " standing = "
+      <b>{tally.tufts().with_commas()}</b> " tufts"
+    </p>
+    <p class="caption" id="lost">
+      "Flowers lost "
+      <b>
+        if tally.losses.is_empty() { "None" } else { "{tally.tulips_lost()}" }
+      </b>
+    </p>
+    <ul class="losses">
+      for loss in tally.losses {
+        <li>
+          <svg viewBox="-12 -42 24 26" aria-hidden="true">
+            <path d="M0-18Q-11-19-9-38L-4-33L0-40L4-33L9-38Q11-19 0-18Z" fill={loss.variety.color}/>
+          </svg>
+          <span>"{loss.variety.title} "</span>
+          "{loss.lost} of {loss.planted}"
+        </li>
+      }
+    </ul>
+  </div>
+}
