@@ -1,4 +1,6 @@
+import widgets/tooltips { Tooltips }
 import ./board { Board }
+import ./chooser { Chooser }
 import ./hint { Hint }
 import ./panel { Panel }
 
@@ -7,8 +9,10 @@ view Page() {
     <header>
       <h1>"The Goat Mows Here"</h1>
       <p>"She eats all she can reach. Spare the tulips."</p>
+      <Chooser/>
     </header>
     <div class="garden"><Board/><Hint/></div>
     <Panel/>
+    <Tooltips/>
   </main>
 }

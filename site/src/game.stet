@@ -1,8 +1,42 @@
-// The garden that's being played, and the plan for it.
-import ./rules/levels
+// The garden that's being played and the plan for it, which the browser keeps for the next visit.
+import storage
+import ./rules/levels { Level }
+import ./rules/notation
 import ./rules/plan { Plan }
 
-pub live level = levels.all[0]
-pub var plan = levels.all[0].opening_plan
+// All three go by a level's id.
+live last_visited = storage.slot<Text>("garden", "")
+live saved_plans = storage.slot("plans", Map<Text, Text>())
+live best_percents = storage.slot("best", Map<Text, Int>())
 
-pub fn adopt(next: Plan) { @plan = next }
+pub var level = levels.find(@last_visited.value) else levels.all[0]
+pub var plan = saved_plan_for(@level)
+
+// The most of each lawn that has been mown with no tulip lost.
+pub live bests = @best_percents.value
+
+fn saved_plan_for(wanted: Level) -> Plan {
+  notation.parse(@saved_plans.value.get(wanted.id) else "", wanted) else wanted.opening_plan
+}
+
+pub fn open(next: Level) {
+  if next.id == @level.id { return }
+  @level = next
+  @plan = saved_plan_for(next)
+  @last_visited.set(next.id)
+}
+
+pub fn adopt(next: Plan) {
+  @plan = next
+  save_plan()
+}
+
+fn save_plan() {
+  (id, text) = (copy @level.id, notation.write(@plan))
+  @saved_plans.change(it => it[id] = copy text)
+}
+
+pub fn record_score(percent: Int) {
+  id = copy @level.id
+  @best_percents.change(it => it[id] = max(percent, it.get(id) else 0))
+}

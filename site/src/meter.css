@@ -2,6 +2,7 @@
 .silver { --metal: #a3adb8 }
 .gold { --metal: #f0b90f }
 
+#score small { margin: 0 auto 0 0.4rem; color: var(--muted-foreground) }
 #score b { color: var(--leaf); font: 700 2.2rem / 1 var(--font-heading) }
 
 .track { position: relative; height: 14px; margin: 0.4rem 0 0.6rem; border-radius: 7px; background: var(--rule) }

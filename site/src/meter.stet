@@ -11,6 +11,7 @@ pub view Meter() {
       <span>
         if pasture.phase == :planning { "Lawn in reach " } else { "Lawn mown " }
       </span>
+      if game.bests.get(game.level.id) is some(best) { <small>"(best {best}%) "</small> }
       <b>"{percent}%"</b>
     </p>
     <div class="track" class.spoiled={pasture.tally.tulips_lost() > 0}>

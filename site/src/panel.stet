@@ -13,21 +13,28 @@ pub view Panel() {
     <div class="stage">
       if pasture.phase == :planning { <Planner/> } else { <Verdict/><Damage/> }
     </div>
-    <div class="actions">
-      <button class.primary={pasture.phase == :planning} on.click={go_on(event)}>
+    <div class="actions" tabindex="-1">
+      <button class.primary={pasture.phase == :planning} on.click={if is_single(event) { go_on() }}>
         match pasture.phase {
           :planning => { <Icon name={icons.play}/> "Let her graze" }
           :grazing => { <Icon name={icons.fast_forward}/> "Skip to the end" }
           :done => { <Icon name={icons.rotate_ccw}/> "Try again" }
         }
       </button>
+      has_won = pasture.phase == :done and pasture.tally.rosette(game.level.targets) is not none
+      if has_won and game.level.next() is some(next) {
+        <button class="primary" on.click={if is_single(event) { pasture.move_to(next) }}>
+          "Next garden" <Icon name={icons.arrow_right}/>
+        </button>
+      }
     </div>
   </aside>
 }
 
-fn go_on(click: PointerEvent) {
-  // The second half of a double click would press what the button has just become.
-  if click.click_count > 1 { return }
+// The second half of a double click would press whatever has just taken a button's place.
+fn is_single(click: PointerEvent) -> Bool { click.click_count <= 1 }
+
+fn go_on() {
   match pasture.phase {
     :planning => pasture.let_loose()
     :grazing => pasture.skip_to_end()

@@ -1,7 +1,9 @@
 // The goat, from when she's let loose until the player goes back to the plan.
 import ./editor
+import ./game
 import ./rules/grazing { Grazing }
 import ./rules/lawn { Lawn }
+import ./rules/levels { Level }
 import ./rules/report { Report }
 import ./survey
 
@@ -36,9 +38,20 @@ pub fn let_loose() {
 
 pub fn skip_to_end() {
   if edit @outing is some(outing) { outing.finish() }
+  keep_score()
+}
+
+fn keep_score() {
+  if @phase == :done and @tally.losses.is_empty() { game.record_score(@tally.percent_mown()) }
 }
 
 pub fn back_to_plan() { @outing = none }
+
+pub fn move_to(level: Level) {
+  back_to_plan()
+  editor.let_go()
+  game.open(level)
+}
 
 task graze {
   run while @phase == :grazing
@@ -50,5 +63,6 @@ task graze {
     last_frame = now
     speed = min(speed + acceleration * elapsed, top_speed)
     if edit @outing is some(outing) { outing.walk((speed * elapsed).to_int_clamped()) }
+    keep_score()
   }
 }

@@ -45,7 +45,7 @@ test "the plan is fixed while she's loose, and the lawn grows back for another t
 
   tab.click("Try again")
   expect shows_stake(tab, 2750, 4000) and not looks_mown(tab, 2000, 4000)
-  expect text_of(tab, "#score") == "Lawn in reach 34%"
+  expect text_of(tab, "#score") == "Lawn in reach (best 34%) 34%"
 }
 
 test "a good plan, drawn by hand, wins gold" {
@@ -56,7 +56,7 @@ test "a good plan, drawn by hand, wins gold" {
   click_at(tab, 2000, 7750)
   tab.type("Rope", "7800")
   graze_at_once(tab)
-  expect text_of(tab, "#score, h3") == "Lawn mown 80% | Gold rosette!"
+  expect text_of(tab, "#score, h3") == "Lawn mown (best 80%) 80% | Gold rosette!"
 }
 
 test "a double click doesn't skip the show" {

@@ -33,6 +33,13 @@ pub const all: List<Level> = [
   show_day,
 ]
 
+pub fn find(id: Str) -> Level? { all.first_where(level => level.id == id) }
+
+pub fn Level.next(self) -> Level? {
+  position = try all.find_where(level => level.id == @id)
+  all.get(position + 1)
+}
+
 fn round_bed(variety: Variety, x: Int, y: Int, radius: Int) -> Bed {
   Bed { variety, spine: line(x, y, x, y), radius }
 }

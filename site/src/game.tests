@@ -1,0 +1,72 @@
+import test_tabs { open_blank_tab, wait }
+import ./hands { click_at, graze_at_once, open_garden, shows_stake, text_of }
+
+with test_tabs
+
+test "each garden keeps its own plan, even after a reload" {
+  tab = open_garden()
+  click_at(tab, 1000, 7000)
+  tab.click("The Potting Shed")
+  expect text_of(tab, "h2, #fences-left") == "The Potting Shed | 3 of 3"
+  click_at(tab, 9000, 1000)
+  tab.reload()
+  wait(200ms)
+  expect text_of(tab, "h2") == "The Potting Shed" and shows_stake(tab, 9000, 1000)
+  tab.click("The Cottage Lawn")
+  expect shows_stake(tab, 1000, 7000)
+}
+
+test "the best score is kept, and neither a worse one nor one that cost tulips replaces it" {
+  tab = open_blank_tab()
+  tab.store(:local, "plans", `{"cottage":"7800-2000-7750-6000-4000-8000-4000-6000-4000-6000-2000"}`)
+  tab.visit("/")
+  graze_at_once(tab)
+  tab.click("Next garden")
+  expect text_of(tab, "h2") == "The Potting Shed"
+
+  for rope in ["12000", "1000"] {
+    tab.click("The Cottage Lawn, gold")
+    tab.type("Rope", rope)
+    graze_at_once(tab)
+    expect not tab.is_visible("Next garden")
+  }
+
+  tab.reload()
+  expect text_of(tab, "#score small") == "(best 80%)"
+}
+
+test "leaving a garden while she grazes scores nothing, and the next has its own losses" {
+  tab = open_garden()
+  tab.type("Rope", "1000")
+  tab.click("Let her graze")
+  wait(300ms)
+  tab.click("The Potting Shed")
+  wait(3s)
+  expect tab.stored(:local, "best") is none
+
+  tab.type("Rope", "3300")
+  graze_at_once(tab)
+  expect text_of(tab, "#tufts") == "706 eaten + 1,078 standing = 1,784 tufts"
+  expect text_of(tab, "#lost, .losses li")
+    == "Flowers lost 16 | White Dream 8 of 19 | Ballerina 8 of 19"
+}
+
+test "saved data that makes no sense is ignored" {
+  tab = open_blank_tab()
+  tab.store(:local, "garden", `"nowhere"`)
+  tab.store(:local, "plans", `{"cottage":"9000-6750-3250"}`)
+  tab.store(:local, "best", "[")
+  tab.visit("/")
+  expect text_of(tab, "h2, #rope-length") == "The Cottage Lawn | 4.0 m"
+}
+
+test "two tabs in different gardens don't lose each other's plans" {
+  (first, second) = (open_garden(), open_garden())
+  second.click("Show Day")
+  first.type("Rope", "1100")
+  second.type("Rope", "2200")
+  first.reload()
+  expect text_of(first, "h2, #rope-length") == "Show Day | 2.2 m"
+  second.click("The Cottage Lawn")
+  expect text_of(second, "#rope-length") == "1.1 m"
+}

@@ -1,0 +1,29 @@
+// A plan as text, to save or to put in a link: the rope's length, and then the x and y of the stake
+// and of each post.
+import ./geometry { Coordinate, Point, line }
+import ./levels { Level }
+import ./plan { Plan, RopeLength }
+
+pub fn write(plan: Plan) -> Text {
+  var text = "{plan.rope}-{plan.stake.x}-{plan.stake.y}"
+  for fence in plan.fences {
+    text.add("-{fence.from.x}-{fence.from.y}-{fence.to.x}-{fence.to.y}")
+  }
+
+  text
+}
+
+// The text comes from outside, so this is none unless it's a plan that the level allows.
+pub fn parse(text: Str, level: Level) -> Plan? {
+  var numbers = List<Coordinate>()
+  for part in text.split('-') { numbers.push(try Coordinate.of(try part.to_int())) }
+
+  [rope, x, y, ..] = numbers else return none
+  var plan = Plan { stake: Point(x, y), rope: try RopeLength.of(rope) }
+  for ends in numbers[3..].chunks(4) {
+    [x1, y1, x2, y2] = ends else return none
+    plan.fences.push(line(x1, y1, x2, y2))
+  }
+
+  if level.objection_to(plan) is none { plan } else { none }
+}

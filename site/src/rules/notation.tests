@@ -1,0 +1,21 @@
+test "a plan reads back as it was written" {
+  for level in levels.all {
+    expect parse(write(level.gardeners_plan), level) == level.gardeners_plan
+  }
+}
+
+test "text that's damaged, or that breaks the level's limits, is refused" {
+  expect parse("3000-500-500-0-0-250-0", levels.all[0]) is not none
+  text = each(
+    "",
+    "goat",
+    "3000-500",
+    "3000-500-500-0-0-250",
+    "3001-500-500",
+    "3000-500-99999999999",
+    "3000-6750-3250",
+    "3000-500-500-0-0-9000-0",
+    "3000-500-500" + "-0-0-250-0".repeat(3),
+  )
+  expect parse(text, levels.all[0]) is none
+}
