@@ -1,11 +1,13 @@
+import widgets/toasts { ToastList }
 import widgets/tooltips { Tooltips }
 import ./board { Board }
 import ./chooser { Chooser }
+import ./commands
 import ./hint { Hint }
 import ./panel { Panel }
 
 view Page() {
-  <main>
+  <main on.keydown={commands.press(event)}>
     <header>
       <h1>"The Goat Mows Here"</h1>
       <p>"She eats all she can reach. Spare the tulips."</p>
@@ -14,5 +16,6 @@ view Page() {
     <div class="garden"><Board/><Hint/></div>
     <Panel/>
     <Tooltips/>
+    <ToastList/>
   </main>
 }

@@ -10,6 +10,9 @@ pub var selected: Int? = none
 pub var objection: Objection? = none
 var hovered: Grip? = none
 
+// A run of changes to the rope is one step to undo.
+var is_adjusting_rope = false
+
 pub live draft = @held?.draft else game.plan
 pub live grip: Grip? = if @held is some(held) { held.grip } else { @hovered }
 pub live fences_left = game.level.fence_allowance - @draft.fences.size
@@ -17,6 +20,7 @@ pub live fences_left = game.level.fence_allowance - @draft.fences.size
 pub fn press(point: Point, leeway: F64) {
   @held = Gesture(game.plan, point, leeway, selected: @selected)
   @objection = none
+  @is_adjusting_rope = false
 }
 
 pub fn move_to(point: Point, leeway: F64) {
@@ -48,6 +52,7 @@ pub fn let_go() {
   @selected = none
   @objection = none
   @hovered = none
+  @is_adjusting_rope = false
 }
 
 pub fn propose(next: Plan) {
@@ -58,7 +63,20 @@ pub fn propose(next: Plan) {
 
 pub fn set_rope(length: Int) {
   rope = RopeLength.of(length) else return
-  propose(Plan { ..game.plan, rope })
+  if rope == game.plan.rope { return }
+  game.adopt(Plan { ..game.plan, rope }, amends: @is_adjusting_rope)
+  let_go()
+  @is_adjusting_rope = true
+}
+
+pub fn undo() {
+  let_go()
+  game.step_back()
+}
+
+pub fn redo() {
+  let_go()
+  game.step_forward()
 }
 
 // Removes the selected fence, or else the newest.

@@ -1,5 +1,6 @@
 // The garden that's being played and the plan for it, which the browser keeps for the next visit.
 import storage
+import extra/undo { History }
 import ./rules/levels { Level }
 import ./rules/notation
 import ./rules/plan { Plan }
@@ -11,6 +12,7 @@ live best_percents = storage.slot("best", Map<Text, Int>())
 
 pub var level = levels.find(@last_visited.value) else levels.all[0]
 pub var plan = saved_plan_for(@level)
+pub var history = History<Plan>.new()
 
 // The most of each lawn that has been mown with no tulip lost.
 pub live bests = @best_percents.value
@@ -23,12 +25,24 @@ pub fn open(next: Level) {
   if next.id == @level.id { return }
   @level = next
   @plan = saved_plan_for(next)
+  @history.clear()
   @last_visited.set(next.id)
 }
 
-pub fn adopt(next: Plan) {
+// An edit that `amends` the last one is undone along with it.
+pub fn adopt(next: Plan, amends: Bool = false) {
+  if next == @plan { return }
+  if not amends { @history.record(@plan) }
   @plan = next
   save_plan()
+}
+
+pub fn step_back() {
+  if @history.undo(edit @plan) { save_plan() }
+}
+
+pub fn step_forward() {
+  if @history.redo(edit @plan) { save_plan() }
 }
 
 fn save_plan() {

@@ -4,6 +4,7 @@ import ./game
 import ./meter { Meter }
 import ./pasture
 import ./planner { Planner }
+import ./toolbar { Toolbar }
 import ./verdict { Damage, Verdict }
 
 pub view Panel() {
@@ -14,7 +15,10 @@ pub view Panel() {
       if pasture.phase == :planning { <Planner/> } else { <Verdict/><Damage/> }
     </div>
     <div class="actions" tabindex="-1">
-      <button class.primary={pasture.phase == :planning} on.click={if is_single(event) { go_on() }}>
+      <button
+        class.primary={pasture.phase == :planning}
+        on.click={if is_single(event) { pasture.go_on() }}
+      >
         match pasture.phase {
           :planning => { <Icon name={icons.play}/> "Let her graze" }
           :grazing => { <Icon name={icons.fast_forward}/> "Skip to the end" }
@@ -28,16 +32,9 @@ pub view Panel() {
         </button>
       }
     </div>
+    <Toolbar/>
   </aside>
 }
 
 // The second half of a double click would press whatever has just taken a button's place.
 fn is_single(click: PointerEvent) -> Bool { click.click_count <= 1 }
-
-fn go_on() {
-  match pasture.phase {
-    :planning => pasture.let_loose()
-    :grazing => pasture.skip_to_end()
-    :done => pasture.back_to_plan()
-  }
-}

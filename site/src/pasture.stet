@@ -30,13 +30,21 @@ pub live tally = if @outing is some(outing) { Report(outing.lawn) } else { Repor
 
 pub fn prefers_stillness() -> Bool { Window.matches_media("(prefers-reduced-motion: reduce)") }
 
-pub fn let_loose() {
+pub fn go_on() {
+  match @phase {
+    :planning => let_loose()
+    :grazing => skip_to_end()
+    :done => @outing = none
+  }
+}
+
+fn let_loose() {
   editor.let_go()
   @outing = Grazing(Lawn(survey.tether, survey.plants), survey.waiting_rope)
   if prefers_stillness() { skip_to_end() }
 }
 
-pub fn skip_to_end() {
+fn skip_to_end() {
   if edit @outing is some(outing) { outing.finish() }
   keep_score()
 }
@@ -45,10 +53,8 @@ fn keep_score() {
   if @phase == :done and @tally.losses.is_empty() { game.record_score(@tally.percent_mown()) }
 }
 
-pub fn back_to_plan() { @outing = none }
-
 pub fn move_to(level: Level) {
-  back_to_plan()
+  @outing = none
   editor.let_go()
   game.open(level)
 }

@@ -1,0 +1,57 @@
+// What the toolbar and the keyboard's shortcuts do.
+import widgets/shortcuts
+import widgets/toasts
+import ./editor
+import ./game
+import ./pasture
+import ./rules/plan { rope_step }
+
+pub table Command | label: Str                          | keys: Str {
+  go_on           | "Let her graze, skip, or try again" | "g"
+  shorten         | "Shorten the rope"                  | "["
+  lengthen        | "Lengthen the rope"                 | "]"
+  remove          | "Remove the selected fence"         | "backspace"
+  cancel          | "Cancel a drag or a selection"      | "escape"
+  undo            | "Undo"                              | "mod+z"
+  redo            | "Redo"                              | "mod+shift+z"
+  start_over      | "Start this garden over"            | ""
+  peek            | "Show the gardener's plan"          | ""
+}
+
+pub live available = Command.all.filter(command => match command {
+  :go_on => true
+  _ if pasture.phase != :planning => false
+  :remove => editor.selected is not none
+  :undo => game.history.can_undo()
+  :redo => game.history.can_redo()
+  else => true
+})
+
+var listener = shortcuts.Listener()
+
+pub fn shortcut_for(command: Command) -> shortcuts.Command<Command> {
+  shortcuts.Command { id: command, label: command.label, keys: command.keys }
+}
+
+pub fn press(key: KeyEvent) {
+  if @listener.press(key, @available.map(shortcut_for)) is some(command) { run(command) }
+}
+
+pub fn run(command: Command) {
+  match command {
+    :go_on => pasture.go_on()
+    :shorten => editor.set_rope(game.plan.rope - rope_step)
+    :lengthen => editor.set_rope(game.plan.rope + rope_step)
+    :remove => editor.remove_fence()
+    :cancel => editor.let_go()
+    :undo => editor.undo()
+    :redo => editor.redo()
+    :start_over => editor.propose(game.level.opening_plan)
+    :peek => peek()
+  }
+}
+
+fn peek() {
+  editor.propose(game.level.gardeners_plan)
+  toasts.show("This is the gardener's plan. Undo brings yours back.")
+}

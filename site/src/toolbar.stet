@@ -1,0 +1,24 @@
+// The small buttons under the main one.
+import icons { Icon }
+import ./commands { Command }
+
+pub view Toolbar() {
+  <div class="toolbar">
+    <Tool command={:undo}><Icon name={icons.undo_2}/></Tool>
+    <Tool command={:redo}><Icon name={icons.redo_2}/></Tool>
+    <Tool command={:start_over}><Icon name={icons.shovel}/></Tool>
+    <Tool command={:peek}><Icon name={icons.lightbulb}/></Tool>
+  </div>
+}
+
+view Tool(command: Command, children: view()) {
+  <button
+    class="ghost icon"
+    aria-label={command.label}
+    data-tip={command.label}
+    disabled={not commands.available.has(command)}
+    on.click={commands.run(command)}
+  >
+    children()
+  </button>
+}
