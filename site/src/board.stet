@@ -2,14 +2,17 @@
 import browser
 import ./editor
 import ./game
+import ./keyboard
 import ./paint/brushes { Pen, blank_pen }
 import ./paint/ground
 import ./paint/scene { paint_scene }
 import ./paint/shade { paint_shade }
+import ./paint/tape { paint_tape }
 import ./pasture
 import ./pointer
 import ./staging
 import ./survey
+import ./words { describe }
 
 const most_pixels = 2200
 
@@ -62,18 +65,21 @@ pub view Board() {
     loop {
       now = await Window.next_frame()
       pen = layer("scene") else continue
-      paint_scene(
-        pen,
-        staging.current,
-        if pasture.prefers_stillness() { 0.0 } else { now / 1000.0 },
-      )
+      seconds = if pasture.prefers_stillness() { 0.0 } else { now / 1000.0 }
+      paint_scene(pen, staging.current, seconds)
+      if staging.measure is some(it) { paint_tape(pen, it) }
     }
   }
 
   <div
     class="board"
+    role="application"
+    aria-label={describe(editor.draft)}
+    tabindex="0"
     class.loose={pasture.phase != :planning}
     class.can-grab={editor.grip is some(grip) and grip != :grass}
+    on.keydown={keyboard.press(event)}
+    on.blur={editor.lose_focus()}
     on.pointerdown={pointer.down(event)}
     on.pointermove={pointer.move(event)}
     on.pointerup={pointer.up(event)}

@@ -2,12 +2,13 @@
 // can't bring back an older plan.
 import ./game
 import ./rules/geometry { Point }
-import ./rules/gesture { Gesture, Grip, grip_at, nearest_peg }
+import ./rules/gesture { Gesture, Grip, grip_at, nearest_peg, on_lawn }
 import ./rules/plan { Objection, Plan, RopeLength }
 
 pub var held: Gesture? = none
 pub var selected: Int? = none
 pub var objection: Objection? = none
+pub var pointed_peg: Point? = none
 var hovered: Grip? = none
 
 // A run of changes to the rope is one step to undo.
@@ -24,6 +25,7 @@ pub fn press(point: Point, leeway: F64) {
 }
 
 pub fn move_to(point: Point, leeway: F64) {
+  @pointed_peg = nearest_peg(on_lawn(point))
   if edit @held is some(held) {
     held.drag_to(point, game.level)
     @objection = held.objection
@@ -32,7 +34,16 @@ pub fn move_to(point: Point, leeway: F64) {
   }
 }
 
-pub fn leave() { @hovered = none }
+pub fn leave() {
+  @pointed_peg = none
+  @hovered = none
+}
+
+// A selection outlasts this, since the focus may be on its way to the Remove button.
+pub fn lose_focus() {
+  @held = none
+  leave()
+}
 
 // A click selects a fence. On the grass it ends the selection, or else moves the stake.
 pub fn release(point: Point) {

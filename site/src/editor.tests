@@ -1,6 +1,7 @@
-import test_tabs { css }
+import test_tabs { css, wait }
 import ./hands {
-  click_at, drag, is_shaded, open_garden, pixel_of, shows_post, shows_stake, start_drag, text_of,
+  click_at, color_of, drag, is_shaded, open_garden, pixel_of, point, shows_post, shows_stake,
+  start_drag, text_of,
 }
 
 with test_tabs
@@ -64,4 +65,14 @@ test "a second finger is ignored, and an interrupted touch draws nothing" {
   expect text_of(tab, "#fences-left") == "0 of 2"
   tab.cancel_touch()
   expect text_of(tab, "#fences-left") == "1 of 2" and shows_stake(tab, 2750, 4000)
+}
+
+test "pointing at the grass measures the way to it" {
+  tab = open_garden()
+  point(tab, 8000, 7000)
+  wait(100ms)
+  expect color_of(tab, "#scene", 8000, 6640).a == 255
+  tab.hover("Rope")
+  wait(100ms)
+  expect color_of(tab, "#scene", 8000, 6640).a == 0
 }

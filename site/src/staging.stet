@@ -3,12 +3,20 @@ import ./editor
 import ./game
 import ./paint/goat { Goat }
 import ./paint/scene { Scene }
+import ./paint/tape { Tape }
 import ./pasture
 import ./rules/grazing { Grazing }
 import ./rules/lawn { is_tuft }
 import ./survey
 
 pub live current = if pasture.outing is some(outing) { grazing_scene(outing) } else { @planning }
+
+pub live measure: Tape? = if pasture.phase == :planning and editor.pointed_peg is some(peg) {
+  is_measuring = editor.held is none and editor.grip == :grass
+  Tape { peg, way: if is_measuring { survey.tether.way_to(peg) } else { none } }
+} else {
+  none
+}
 
 live planning = Scene {
   garden: game.level.garden,
