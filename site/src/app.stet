@@ -3,6 +3,7 @@ import widgets/tooltips { Tooltips }
 import ./board { Board }
 import ./chooser { Chooser }
 import ./commands
+import ./help { Help }
 import ./hint { Hint }
 import ./panel { Panel }
 
@@ -15,6 +16,7 @@ view Page() {
     </header>
     <div class="garden"><Board/><Hint/></div>
     <Panel/>
+    if commands.shows_help { <Help on.close={commands.close_help()}/> }
     <Tooltips/>
     <ToastList/>
   </main>

@@ -5,6 +5,7 @@ import ./editor
 import ./game
 import ./pasture
 import ./rules/plan { rope_step }
+import ./sharing
 
 pub table Command | label: Str                          | keys: Str {
   go_on           | "Let her graze, skip, or try again" | "g"
@@ -16,10 +17,12 @@ pub table Command | label: Str                          | keys: Str {
   redo            | "Redo"                              | "mod+shift+z"
   start_over      | "Start this garden over"            | ""
   peek            | "Show the gardener's plan"          | ""
+  share           | "Copy a link to this plan"          | ""
+  help            | "How to play"                       | "?"
 }
 
 pub live available = Command.all.filter(command => match command {
-  :go_on => true
+  :go_on | :share | :help => true
   _ if pasture.phase != :planning => false
   :remove => editor.selected is not none
   :undo => game.history.can_undo()
@@ -27,6 +30,7 @@ pub live available = Command.all.filter(command => match command {
   else => true
 })
 
+pub var shows_help = false
 var listener = shortcuts.Listener()
 
 pub fn shortcut_for(command: Command) -> shortcuts.Command<Command> {
@@ -48,6 +52,8 @@ pub fn run(command: Command) {
     :redo => editor.redo()
     :start_over => editor.propose(game.level.opening_plan)
     :peek => peek()
+    :share => sharing.copy_link()
+    :help => @shows_help = true
   }
 }
 
@@ -55,3 +61,5 @@ fn peek() {
   editor.propose(game.level.gardeners_plan)
   toasts.show("This is the gardener's plan. Undo brings yours back.")
 }
+
+pub fn close_help() { @shows_help = false }

@@ -60,3 +60,12 @@ test "nothing is undone while she's loose, or from another garden" {
   tab.click("Show Day")
   expect tab.is_disabled("Undo")
 }
+
+test "the help keeps keys from the garden until it's closed" {
+  tab = open_garden()
+  tab.click("How to play")
+  tab.press("]")
+  tab.click("Back to the garden")
+  tab.press("[")
+  expect text_of(tab, "h2, #rope-length") == "The Cottage Lawn | 3.9 m"
+}

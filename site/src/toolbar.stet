@@ -8,6 +8,8 @@ pub view Toolbar() {
     <Tool command={:redo}><Icon name={icons.redo_2}/></Tool>
     <Tool command={:start_over}><Icon name={icons.shovel}/></Tool>
     <Tool command={:peek}><Icon name={icons.lightbulb}/></Tool>
+    <Tool command={:share}><Icon name={icons.link}/></Tool>
+    <Tool command={:help}><Icon name={icons.circle_question_mark}/></Tool>
   </div>
 }
 
