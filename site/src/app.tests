@@ -46,3 +46,17 @@ test "a tulip is marked only while she can reach it" {
   wait(200ms)
   expect not has_mark(tab, 6430, 3804)
 }
+
+test "on a phone, the garden and the main button are on the screen together" {
+  tab = open_garden()
+  tab.resize(390, 800, pixel_ratio: 2.0)
+  wait(200ms)
+  button = tab.bounding_box("Let her graze")
+  expect button.y + button.height <= 800.0 and not tab.overflows_horizontally(css("html"))
+  expect is_shaded(tab, 6300, 3400) and not is_shaded(tab, 6600, 3400)
+}
+
+test "random use doesn't break the page" {
+  set_time_limit(120s)
+  open_garden().run_random_steps(40)
+}

@@ -7,7 +7,6 @@ import ./paint/brushes { Pen, blank_pen }
 import ./paint/ground
 import ./paint/scene { paint_scene }
 import ./paint/shade { paint_shade }
-import ./paint/tape { paint_tape }
 import ./pasture
 import ./pointer
 import ./staging
@@ -66,8 +65,9 @@ pub view Board() {
       now = await Window.next_frame()
       pen = layer("scene") else continue
       seconds = if pasture.prefers_stillness() { 0.0 } else { now / 1000.0 }
+      if staging.measure is some(tape) { tape.paint_line(pen) }
       paint_scene(pen, staging.current, seconds)
-      if staging.measure is some(it) { paint_tape(pen, it) }
+      if staging.measure is some(tape) { tape.paint_ring(pen) }
     }
   }
 

@@ -3,5 +3,5 @@
 
 /* There's room for two lines, so that the controls below don't jump. */
 @media (max-width: 760px) {
-  .hint { min-height: 3em; margin-top: 0.5rem; font-size: 0.9rem; line-height: 1.5 }
+  .hint { min-height: 2.5em; margin-top: 0.5rem; font-size: 0.85rem; line-height: 1.25 }
 }

@@ -15,7 +15,7 @@ pub fn paint_shade(pen: Pen, fans: [Fan]) {
   for fan in fans { polyline(pen, fan.outline, "#fffbe0", 70.0) }
   for fan in fans {
     pen.global_composite_operation = :destination_out
-    polyline(pen, fan.outline, "black", 6.0)
+    polyline(pen, fan.outline, "transparent", 1.0)
     pen.fill_style = "black"
     pen.fill()
     pen.global_composite_operation = :source_over

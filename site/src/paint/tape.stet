@@ -10,14 +10,19 @@ const ink = "#22331c"
 
 pub data Tape { peg: Point, way: Way? }
 
-pub fn paint_tape(pen: Pen, tape: Tape) {
-  at = tape.peg.vector()
-  if tape.way is some(way) {
-    points = way.points.map(point => point.vector())
-    pen.set_line_dash([1, 110])
-    polyline(pen, points, ink, 58.0)
-    polyline(pen, points, "white", 38.0)
-    pen.set_line_dash(List<F64>())
+// This goes under the fences, and the ring goes over them.
+pub fn Tape.paint_line(self, pen: Pen) {
+  way = @way else return
+  points = way.points.map(point => point.vector())
+  pen.set_line_dash([1, 110])
+  polyline(pen, points, ink, 58.0)
+  polyline(pen, points, "white", 38.0)
+  pen.set_line_dash(List<F64>())
+}
+
+pub fn Tape.paint_ring(self, pen: Pen) {
+  at = @peg.vector()
+  if @way is some(way) {
     paint_label(pen, in_meters(way.length), at - vec2(0.0, 360.0))
   }
 
