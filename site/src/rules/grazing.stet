@@ -14,6 +14,7 @@ pub type Grazing {
   pub readonly rope: Way,
   pub readonly faces_left: Bool,
   pub readonly is_done: Bool,
+  home: Way,
   // The next stride is the last in the list.
   strides_left: List<Stride>,
   into_stride: Int,
@@ -30,7 +31,15 @@ pub type Grazing {
 pub fn Grazing.new(take lawn: Lawn, start: Way) -> Grazing {
   rope = if lawn.tether.allows(start) { start } else { Way(lawn.tether.stake) }
   strides_left = tour_of(lawn, rope).reversed()
-  Grazing { lawn, rope, faces_left: false, is_done: false, strides_left, into_stride: 0 }
+  Grazing {
+    lawn,
+    rope,
+    faces_left: false,
+    is_done: false,
+    home: rope,
+    strides_left,
+    into_stride: 0,
+  }
 }
 
 pub fn Grazing.walk(edit self, millimeters: Int) {
@@ -48,8 +57,7 @@ fn Grazing.step(edit self, most: Int) -> Int {
 
   // Rounding could put her on the wrong side of a post that she brushes. If so, she waits a step.
   spot = Point.nearest(stride.path.along(F64(@into_stride) / F64(length)))
-  moved = Way.through(stride.bends).then(spot)
-  if @lawn.tether.allows(moved) { @rope = moved }
+  @lay_rope(Way.through(stride.bends).then(spot))
   @faces_left = stride.path.to.x < stride.path.from.x
   @lawn.eat_around(@rope.end)
 
@@ -61,9 +69,15 @@ fn Grazing.step(edit self, most: Int) -> Int {
   gone
 }
 
+fn Grazing.lay_rope(edit self, way: Way) {
+  if @lawn.tether.allows(way) { @rope = way }
+}
+
 // Skips the rest of the walk, and leaves the lawn as that would have.
 pub fn Grazing.finish(edit self) {
   @strides_left.clear()
+  @lay_rope(copy @home)
+  @faces_left = @rope.ends_leftward()
   @lawn.eat_all()
   @is_done = true
 }

@@ -3,6 +3,7 @@ import ./garden { Garden }
 import ./levels
 import ./plan { Plan }
 import ./tangles { Tangle }
+import ./temptation { waiting_rope, way_to_nearest_tulip }
 
 // The angle through which a line turns, as seen from a post.
 fn angle_round(post: Point, points: [Point]) -> F64 {
@@ -20,8 +21,9 @@ fn angle_round(post: Point, points: [Point]) -> F64 {
 fn expect_fair_walk(plan: Plan, garden: Garden) {
   tether = plan.tether(garden)
   posts = tether.fences.flat_map(fence => [fence.from, fence.to])
-  var grazing = Grazing(Lawn(tether, garden.plants()), Way(plan.stake))
-  var trail: List<Point> = [plan.stake]
+  plants = garden.plants()
+  start = waiting_rope(tether, way_to_nearest_tulip(tether, plants))
+  var grazing = Grazing(Lawn(tether, plants), start), trail = copy start.points
   while grazing.strides_left.last() is some(stride) {
     expect stride.path.from == trail.last()
     goal = copy stride.path.to
@@ -34,7 +36,8 @@ fn expect_fair_walk(plan: Plan, garden: Garden) {
     }
   }
 
-  // Nothing is left to vanish at the end.
+  // She has walked home, and nothing is left to vanish at the end.
+  expect grazing.rope == start
   expect not grazing.lawn.standing.any(plant => tether.reaches(plant.at))
 }
 
@@ -58,5 +61,5 @@ test "skipping to the end leaves the same lawn as watching" {
   var skipped = copy watched
   skipped.finish()
   while not watched.is_done { watched.walk(333) }
-  expect watched.lawn.standing == skipped.lawn.standing
+  expect watched.lawn.standing == skipped.lawn.standing and watched.rope == skipped.rope
 }

@@ -16,6 +16,7 @@ const ring_change_cost = 2
 // A straight walk, during which the rope runs from the stake through `bends` and then to the goat.
 pub data Stride { bends: List<Point>, path: Segment }
 
+// She sets out from the end of `start`, and comes back to it.
 pub fn tour_of(lawn: Lawn, start: Way) -> List<Stride> {
   fences = lawn.tether.fences
   var strides = List<Stride>(), stops = stops_on(lawn), here = copy start
@@ -25,7 +26,7 @@ pub fn tour_of(lawn: Lawn, start: Way) -> List<Stride> {
     stops.retain(stop => stop.end != here.end)
   }
 
-  strides
+  strides + strides_between(here, start, fences)
 }
 
 // The ways to some spots, such that every plant she can reach is within a bite of one.
