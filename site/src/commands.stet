@@ -6,6 +6,7 @@ import ./game
 import ./pasture
 import ./rules/plan { rope_step }
 import ./sharing
+import ./sound
 
 pub table Command | label: Str                          | keys: Str {
   go_on           | "Let her graze, skip, or try again" | "g"
@@ -18,11 +19,12 @@ pub table Command | label: Str                          | keys: Str {
   start_over      | "Start this garden over"            | ""
   peek            | "Show the gardener's plan"          | ""
   share           | "Copy a link to this plan"          | ""
+  mute            | "Mute the goat"                     | "m"
   help            | "How to play"                       | "?"
 }
 
 pub live available = Command.all.filter(command => match command {
-  :go_on | :share | :help => true
+  :go_on | :share | :mute | :help => true
   _ if pasture.phase != :planning => false
   :remove => editor.selected is not none
   :undo => game.history.can_undo()
@@ -53,6 +55,7 @@ pub fn run(command: Command) {
     :start_over => editor.propose(game.level.opening_plan)
     :peek => peek()
     :share => sharing.copy_link()
+    :mute => sound.toggle()
     :help => @shows_help = true
   }
 }

@@ -69,3 +69,11 @@ test "the help keeps keys from the garden until it's closed" {
   tab.press("[")
   expect text_of(tab, "h2, #rope-length") == "The Cottage Lawn | 3.9 m"
 }
+
+test "the goat stays muted after a reload" {
+  tab = open_garden()
+  expect tab.attribute("Mute the goat", "aria-pressed") == "false"
+  tab.click("Mute the goat")
+  tab.reload()
+  expect tab.attribute("Mute the goat", "aria-pressed") == "true"
+}

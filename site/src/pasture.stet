@@ -5,6 +5,7 @@ import ./rules/grazing { Grazing }
 import ./rules/lawn { Lawn }
 import ./rules/levels { Level }
 import ./rules/report { Report }
+import ./sound
 import ./survey
 
 // She starts at a stroll and works up an appetite. These are in millimeters a millisecond.
@@ -14,6 +15,8 @@ const acceleration = 0.0014
 
 // A hidden tab gets no frames, and she shouldn't leap ahead when it's shown again.
 const longest_frame = 100.0
+
+const plants_per_mouthful = 16
 
 pub type Phase = planning | grazing | done
 
@@ -28,6 +31,9 @@ pub live phase: Phase = match @outing?.is_done {
 // This is a forecast until she's let loose, and then a running count.
 pub live tally = if @outing is some(outing) { Report(outing.lawn) } else { Report(survey.outcome) }
 
+// The grass is repainted, with a munch, once for each of these and not for every tuft.
+pub live mouthfuls = (@outing?.lawn.eaten.size else 0) / plants_per_mouthful
+
 pub fn prefers_stillness() -> Bool { Window.matches_media("(prefers-reduced-motion: reduce)") }
 
 pub fn go_on() {
@@ -41,6 +47,7 @@ pub fn go_on() {
 fn let_loose() {
   editor.let_go()
   @outing = Grazing(Lawn(survey.tether, survey.plants), survey.waiting_rope)
+  sound.bleat()
   if prefers_stillness() { skip_to_end() }
 }
 
@@ -71,4 +78,11 @@ task graze {
     if edit @outing is some(outing) { outing.walk((speed * elapsed).to_int_clamped()) }
     keep_score()
   }
+}
+
+task chew {
+  run while @phase == :grazing and @mouthfuls > 0
+  restart on @mouthfuls
+
+  sound.munch()
 }

@@ -26,6 +26,7 @@ test "she grazes bit by bit, and leaves a mown lawn and a list of the flowers lo
   counts =
     text_of(tab, "#tufts b").replace(",", "").split('|').list().filter_map(it => it.trim().to_int())
   expect 0 < counts[0] < 1000 and counts[0] + counts[1] == 1952
+  expect looks_mown(tab, 5600, 3900)
 
   expect becomes_true(20s, () => tab.is_visible("Try again"))
   expect text_of(tab, "#score, h3") == "Lawn mown 56% | Oh no, the tulips!"
