@@ -102,6 +102,13 @@ pub proof fn a_shared_point_is_a_touch(rope: Segment, fence: Segment, s: Int, t:
   ends_straddle(fence, rope, t, s, n)
 }
 
+pub proof fn a_clear_rope_meets_no_fence(rope: Segment, fences: [Segment], s: Int, t: Int, n: Int) {
+  require is_clear(rope.from, rope.to, fences)
+  claim every fence in fences { not meet(rope, fence, s, t, n) } by {
+    if meet(rope, fence, s, t, n) { a_shared_point_is_a_touch(rope, fence, s, t, n) }
+  }
+}
+
 proof fn ends_straddle(a: Segment, b: Segment, s: Int, t: Int, n: Int) {
   require meet(a, b, s, t, n)
   claim not a.has_to_one_side(b)

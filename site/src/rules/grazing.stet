@@ -29,6 +29,8 @@ pub type Grazing {
 
 // She sets out from the end of `start`, or from the stake if the rope can't lie that way.
 pub fn Grazing.new(take lawn: Lawn, start: Way) -> Grazing {
+  claim result.lawn == lawn
+
   rope = if lawn.tether.allows(start) { start } else { Way(lawn.tether.stake) }
   strides_left = tour_of(lawn, rope).reversed()
   Grazing {
@@ -43,6 +45,8 @@ pub fn Grazing.new(take lawn: Lawn, start: Way) -> Grazing {
 }
 
 pub fn Grazing.walk(edit self, millimeters: Int) {
+  claim @lawn.original == old @lawn.original and @lawn.tether == old @lawn.tether
+
   var left = millimeters
   while left > 0 and not @strides_left.is_empty() { left -= @step(min(left, longest_step)) }
   if @strides_left.is_empty() { @finish() }
@@ -75,6 +79,8 @@ fn Grazing.lay_rope(edit self, way: Way) {
 
 // Skips the rest of the walk, and leaves the lawn as that would have.
 pub fn Grazing.finish(edit self) {
+  claim @lawn.original == old @lawn.original and @lawn.tether == old @lawn.tether
+
   @strides_left.clear()
   @lay_rope(copy @home)
   @faces_left = @rope.ends_leftward()
