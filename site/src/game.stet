@@ -1,24 +1,31 @@
 // The garden that's being played and the plan for it, which the browser keeps for the next visit.
+import json { Json }
 import storage
 import extra/undo { History }
 import ./rules/levels { Level }
 import ./rules/notation
 import ./rules/plan { Plan }
 
+type SavedPlans = distinct Map<Text, Text>
+type BestPercents = distinct Map<Text, Int>
+SavedPlans is Json
+BestPercents is Json
+
 // All three go by a level's id.
 live last_visited = storage.slot<Text>("garden", "")
-live saved_plans = storage.slot("plans", Map<Text, Text>())
-live best_percents = storage.slot("best", Map<Text, Int>())
+live saved_plans = storage.slot("plans", SavedPlans(Map()))
+live best_percents = storage.slot("best", BestPercents(Map()))
 
 pub var level = levels.find(@last_visited.value) else levels.all[0]
 pub var plan = saved_plan_for(@level)
 pub var history = History<Plan>.new()
 
 // The most of each lawn that has been mown with no tulip lost.
-pub live bests = @best_percents.value
+pub live bests = @best_percents.value.value
 
 fn saved_plan_for(wanted: Level) -> Plan {
-  notation.parse(@saved_plans.value.get(wanted.id) else "", wanted) else wanted.opening_plan
+  saved = @saved_plans.value
+  notation.parse(saved.value.get(wanted.id) else "", wanted) else wanted.opening_plan
 }
 
 pub fn open(next: Level) {
@@ -47,10 +54,10 @@ pub fn step_forward() {
 
 fn save_plan() {
   (id, text) = (copy @level.id, notation.write(@plan))
-  @saved_plans.change(it => it[id] = copy text)
+  @saved_plans.change(it => it.value[id] = copy text)
 }
 
 pub fn record_score(percent: Int) {
   id = copy @level.id
-  @best_percents.change(it => it[id] = max(percent, it.get(id) else 0))
+  @best_percents.change(it => it.value[id] = max(percent, it.value.get(id) else 0))
 }
