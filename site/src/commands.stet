@@ -40,7 +40,11 @@ pub fn shortcut_for(command: Command) -> shortcuts.Command<Command> {
 }
 
 pub fn press(key: KeyEvent) {
-  if @listener.press(key, @available.map(shortcut_for)) is some(command) { run(command) }
+  command = @listener.press(key, @available.map(shortcut_for)) else return
+
+  // A key that's held down would otherwise flick these back and forth.
+  if key.repeat and command is :go_on | :mute { return }
+  run(command)
 }
 
 pub fn run(command: Command) {

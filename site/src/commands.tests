@@ -33,12 +33,13 @@ test "a key that's pressed in the middle of a drag abandons it" {
   expect not shows_post(tab, 3000, 7000) and shows_stake(tab, 2750, 4000)
 }
 
-test "Backspace only removes a fence that's selected" {
+test "Backspace and Delete only remove a fence that's selected" {
+  key = each("backspace", "delete")
   tab = open_garden()
-  tab.press("backspace")
+  tab.press(key)
   expect text_of(tab, "#fences-left") == "1 of 2"
   click_at(tab, 3875, 3500)
-  tab.press("backspace")
+  tab.press(key)
   expect text_of(tab, "#fences-left") == "2 of 2"
 }
 
@@ -76,4 +77,12 @@ test "the goat stays muted after a reload" {
   tab.click("Mute the goat")
   tab.reload()
   expect tab.attribute("Mute the goat", "aria-pressed") == "true"
+}
+
+test "holding G down doesn't skip the show" {
+  tab = open_garden()
+  tab.key_down("g")
+  tab.key_repeat("g")
+  tab.key_up("g")
+  expect tab.is_visible("Skip to the end")
 }

@@ -21,6 +21,7 @@ pub fn press(key: KeyEvent) {
     "ArrowUp" => move_to(at.x, at.y - step)
     "ArrowDown" => move_to(at.x, at.y + step)
     "Enter" | " " => if not key.repeat { toggle(at) }
+    "Delete" if editor.selected is not none => editor.remove_fence()
     else => return
   }
 

@@ -72,3 +72,13 @@ test "someone who prefers less motion goes straight to the verdict" {
   tab.click("Let her graze")
   expect text_of(tab, "#score") == "Lawn mown 56%"
 }
+
+test "a goat that's penned in a corner eats only that, however long her rope" {
+  tab = open_garden(address: "/#cottage:12000-250-250-1000-0-0-1000")
+  expect text_of(tab, "#danger, #nearest")
+    == "The tulips are safe. | There's no way to them at all."
+  graze_at_once(tab)
+
+  // The rows in that corner have 5, 3, 3, 1 and 1 tufts.
+  expect text_of(tab, "#tufts") == "13 eaten + 1,939 standing = 1,952 tufts"
+}
