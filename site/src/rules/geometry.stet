@@ -113,11 +113,15 @@ proof fn ends_straddle(a: Segment, b: Segment, s: Int, t: Int, n: Int) {
   require meet(a, b, s, t, n)
   claim not a.has_to_one_side(b)
 
-  // The shared point is on a's line, and its side is a weighted mean of the sides of b's ends.
+  // x and y are n times the shared point's offset from a's start.
   (dx, dy) = (a.to.x - a.from.x, a.to.y - a.from.y)
   x = (b.from.x - a.from.x) * (n - t) + (b.to.x - a.from.x) * t
   y = (b.from.y - a.from.y) * (n - t) + (b.to.y - a.from.y) * t
+
+  // That point is on a's line, so its side is zero.
   prove x == dx * s and y == dy * s
   prove dx * y - dy * x == 0
+
+  // Its side is also a weighted mean of the sides of b's ends, so those can't have the same sign.
   prove a.side_of(b.from) * (n - t) + a.side_of(b.to) * t == dx * y - dy * x
 }
