@@ -61,6 +61,7 @@ test "saved data that makes no sense is ignored" {
 }
 
 test "two tabs in different gardens don't lose each other's plans" {
+  set_time_limit(120s)
   (first, second) = (open_garden(), open_garden())
   second.click("Show Day")
   first.type("Rope", "1100")

@@ -26,3 +26,7 @@
 .tails { fill: color-mix(in srgb, var(--metal) 78%, black) }
 .petal { fill: var(--metal) }
 .face { fill: color-mix(in srgb, var(--metal) 50%, white); stroke: color-mix(in srgb, var(--metal) 78%, black) }
+
+@media (max-width: 760px) {
+  #score b { font-size: 1.6rem }
+}

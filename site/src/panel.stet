@@ -1,4 +1,4 @@
-// The card beside the garden. Its main button stays in one place, from the plan to the verdict.
+// The card beside the garden. One button leads from the plan to the verdict and back again.
 import icons { Icon }
 import ./game
 import ./meter { Meter }

@@ -50,7 +50,8 @@ pub view Damage() {
         if tally.losses.is_empty() { "None" } else { "{tally.tulips_lost()}" }
       </b>
     </p>
-    <ul class="losses">
+    // The list waits for the end, or it would push the Skip button out from under the pointer.
+    <ul class="losses" hidden={pasture.phase != :done}>
       for loss in tally.losses {
         <li>
           <svg viewBox="-12 -42 24 26" aria-hidden="true">
