@@ -72,6 +72,13 @@ test "pointing at the grass measures the way to it" {
   point(tab, 8000, 7000)
   wait(100ms)
   expect color_of(tab, "#scene", 8000, 6640).a == 255
+
+  // The straight line of 6047 mm clears the post at (4250, 4500).
+  expect text_of(tab, "#measure") == "This spot takes 6.1 m of rope."
+
+  // This is 1582 mm and then 1768 mm round the post, though it's only 2850 mm in a straight line.
+  point(tab, 5500, 3250)
+  expect text_of(tab, "#measure") == "This spot takes 3.4 m of rope."
   tab.hover("Rope")
   wait(100ms)
   expect color_of(tab, "#scene", 8000, 6640).a == 0

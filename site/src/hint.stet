@@ -1,10 +1,16 @@
 // The line under the garden, which says what a drag would do or why it didn't.
 import ./editor
 import ./pasture
+import ./staging
 
 pub view Hint() {
   <p class="hint" class.objection={editor.objection is not none} role="status">
     if pasture.phase == :planning { {editor.objection?.message else @advice} }
+  </p>
+
+  // This is the tape's label, for someone who can't see the picture.
+  <p id="measure" class="sr-only" role="status">
+    if staging.measure?.reading() is some(length) { "This spot takes {length} of rope." }
   </p>
 }
 

@@ -1,5 +1,5 @@
 // The counts of tufts and tulips here were worked out by a separate program.
-import test_tabs { BrowserTab, becomes_true, wait }
+import test_tabs { BrowserTab, becomes_true, css, wait }
 import ./hands { click_at, color_of, drag, graze_at_once, open_garden, shows_stake, text_of }
 
 with test_tabs
@@ -81,4 +81,25 @@ test "a goat that's penned in a corner eats only that, however long her rope" {
 
   // The rows in that corner have 5, 3, 3, 1 and 1 tufts.
   expect text_of(tab, "#tufts") == "13 eaten + 1,939 standing = 1,952 tufts"
+}
+
+test "the picture follows the goat, and loses just the tulips that she eats" {
+  tab = open_garden()
+
+  // These are the middle of her rope, and the cups of a tulip in reach and of one that isn't.
+  spots = [(3500, 4100), (6110, 2930), (7390, 2960)]
+  expect spots.map(((x, y)) => color_of(tab, "#scene", x, y).a == 255) == [true, true, true]
+  tab.click("Let her graze")
+  wait(2s)
+  expect becomes_true(8s, () => {
+    spots.map(((x, y)) => color_of(tab, "#scene", x, y).a == 255) == [false, false, true]
+  })
+}
+
+test "the bar and its marks are drawn to scale" {
+  tab = open_garden()
+  track = tab.bounding_box(css(".track"))
+  expect (tab.bounding_box(css(".filled")).width / track.width).is_near(0.56, 0.004)
+  marks = tab.bounding_boxes(css(".track i")).map(mark => mark.x + mark.width / 2.0 - track.x)
+  expect marks.map(x => (100.0 * x / track.width).round()) == [62.0, 70.0, 77.0]
 }

@@ -10,6 +10,8 @@ const ink = "#22331c"
 
 pub data Tape { peg: Point, way: Way? }
 
+pub fn Tape.reading(self) -> Text? { @way.map(way => in_meters(way.length)) }
+
 // This goes under the fences, and the ring goes over them.
 pub fn Tape.paint_line(self, pen: Pen) {
   way = @way else return
@@ -22,9 +24,7 @@ pub fn Tape.paint_line(self, pen: Pen) {
 
 pub fn Tape.paint_ring(self, pen: Pen) {
   at = @peg.vector()
-  if @way is some(way) {
-    paint_label(pen, in_meters(way.length), at - vec2(0.0, 360.0))
-  }
+  if @reading() is some(text) { paint_label(pen, text, at - vec2(0.0, 360.0)) }
 
   oval(pen, at.x, at.y, 100.0, 100.0, ink)
   oval(pen, at.x, at.y, 80.0, 80.0, "white")
