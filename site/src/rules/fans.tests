@@ -2,6 +2,7 @@ import ./garden { Garden }
 import ./geometry { line }
 import ./levels
 import ./plan { Plan }
+import ./sketches { Sketch }
 import ./tangles { Tangle }
 
 test "the arc past a corner has the rope that's left" {
@@ -51,4 +52,10 @@ test "in each garden, what's shaded is what she can reach" {
 test "among tangled fences, what's shaded is what she can reach" (tangle: Tangle) {
   set_time_limit(120s)
   expect_true_shading(tangle.plan(), Garden { beds: [] })
+}
+
+test "with any plan in any garden, what's shaded is what she can reach" (seed: u64) {
+  set_time_limit(120s)
+  sketch = Sketch(seed)
+  expect_true_shading(sketch.plan, sketch.level.garden)
 }

@@ -1,8 +1,8 @@
 // The goat partway through her tour.
-import ./geometry { Point, distance }
+import ./geometry { Point, distance, is_clear }
 import ./lawn { Lawn }
 import ./tether { is_laid }
-import ./tour { Stride, tour_of }
+import ./tour { Stride, can_swing, tour_of }
 import ./way { Way }
 
 // She takes a bite at least this often, in millimeters.
@@ -54,14 +54,16 @@ pub fn Grazing.walk(edit self, millimeters: Int) {
 
 // Returns how far she went, which is less than `most` if her stride ended first.
 fn Grazing.step(edit self, most: Int) -> Int {
+  // She never steps through a fence or a post.
+  claim @rope.end == old @rope.end or is_clear(old @rope.end, @rope.end, @lawn.tether.fences)
+
   stride = @strides_left.last() else return 0
   length = distance(stride.path.from, stride.path.to)
   gone = min(most, length - @into_stride)
   @into_stride += gone
 
-  // Rounding could put her on the wrong side of a post that she brushes. If so, she waits a step.
   spot = Point.nearest(stride.path.along(F64(@into_stride) / F64(length)))
-  @lay_rope(Way.through(stride.bends).then(spot))
+  if @can_stop_at(spot, stride) { @lay_rope(Way.through(stride.bends).then(spot)) }
   @faces_left = stride.path.to.x < stride.path.from.x
   @lawn.eat_around(@rope.end)
 
@@ -71,6 +73,14 @@ fn Grazing.step(edit self, most: Int) -> Int {
   }
 
   gone
+}
+
+// Rounding can put a spot on the wrong side of a post that she brushes, so that she'd cross the
+// post in getting there or in going on. She then waits for a later spot.
+fn Grazing.can_stop_at(self, spot: Point, stride: Stride) -> Bool {
+  pivot = stride.bends.last() else panic("a rope starts at the stake")
+  fences = @lawn.tether.fences
+  can_swing(pivot, @rope.end, spot, fences) and can_swing(pivot, spot, stride.path.to, fences)
 }
 
 fn Grazing.lay_rope(edit self, way: Way) {

@@ -79,7 +79,7 @@ fn strides_between(from: Way, to: Way, fences: [Segment]) -> List<Stride> {
 
 // The rope sweeps a triangle, two sides of which are known to be clear. So a fence could only be in
 // its way by crossing the third, or by standing wholly inside.
-fn can_swing(pivot: Point, from: Point, to: Point, fences: [Segment]) -> Bool {
+pub fn can_swing(pivot: Point, from: Point, to: Point, fences: [Segment]) -> Bool {
   sides = [Segment(pivot, from), Segment(from, to), Segment(to, pivot)]
   is_clear(from, to, fences) and not fences.any(fence => is_inside(fence.from, sides))
 }
