@@ -20,6 +20,9 @@ pub var level = levels.find(@last_visited.value) else levels.all[0]
 pub var plan = saved_plan_for(@level)
 pub var history = History<Plan>.new()
 
+// This covers Undo and a change of garden, which don't go through `adopt`.
+tested claim @level.objection_to(@plan) is none
+
 // The most of each lawn that has been mown with no tulip lost.
 pub live bests = @best_percents.value.value
 
@@ -38,6 +41,7 @@ pub fn open(next: Level) {
 
 // An edit that `amends` the last one is undone along with it.
 pub fn adopt(next: Plan, amends: Bool = false) {
+  if @level.objection_to(next) is not none { panic("the editor let a bad plan through") }
   if next == @plan { return }
   if not amends { @history.record(@plan) }
   @plan = next

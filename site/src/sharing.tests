@@ -25,7 +25,14 @@ test "a link's plan can be undone, and doesn't come back with a reload" {
 }
 
 test "a damaged link is explained, and changes nothing" {
-  tab = open_garden(address: each("/#cottage:2200-500", "/#moon:2200-500-500", "/#shed"))
+  tab = open_garden(
+    address: each(
+      "/#cottage:2200-500",
+      "/#moon:2200-500-500",
+      "/#shed",
+      "/#shed:2200-500-500-0-0-250-1",
+    )
+  )
   expect tab.is_visible("The goat seems to have chewed that link.")
   expect text_of(tab, "h2, #rope-length") == "The Cottage Lawn | 4.0 m"
 }

@@ -1,5 +1,5 @@
 // A garden's layout, and what grows where in it.
-import ./geometry { Point, Segment, line, meter }
+import ./geometry { Coordinate, Point, Segment, line, meter }
 import ./lawn { Plant, Variety }
 
 pub const width = 10 * meter
@@ -14,14 +14,15 @@ const wall_half_width = 120
 // It's an odd place to start, so that a fence between pegs seldom stands right on a tuft.
 const first_tuft = Point(57, 101)
 
-pub data Rectangle { left: Int, top: Int, right: Int, bottom: Int }
+pub data Rectangle { left: Coordinate, top: Coordinate, right: Coordinate, bottom: Coordinate }
+pub type Shed = Rectangle where it.left < it.right and it.top < it.bottom
 
 pub const hedge = Rectangle { left: 0, top: 0, right: width, bottom: depth }
 
 // A bed is the ground within `radius` of its spine. The spine of a round one is a single point.
 pub data Bed { variety: Variety, spine: Segment, radius: Int }
 
-pub data Garden { beds: List<Bed>, walls: List<Segment> = [], shed: Rectangle? = none }
+pub data Garden { beds: List<Bed>, walls: List<Segment> = [], shed: Shed? = none }
 
 pub fn Rectangle.sides(self) -> List<Segment> {
   [

@@ -2,7 +2,7 @@
 import ./garden
 import ./geometry { Point, Segment, distance, line, squared_distance }
 import ./levels { Level }
-import ./plan { Objection, Plan, is_peg, longest_fence, peg_spacing }
+import ./plan { Objection, Plan, is_peg, keeps_limits, longest_fence, peg_spacing }
 
 // The stake and the posts are painted about this tall, and can be picked up anywhere on that.
 const post_height = 450
@@ -54,11 +54,19 @@ pub type Gesture {
 }
 
 pub fn Gesture.new(plan: Plan, start: Point, leeway: F64, selected: Int? = none) -> Gesture {
+  claim result.draft == plan and result.before == plan
+
   grip = grip_at(plan, start, leeway, selected: selected)
   Gesture { grip, draft: plan, before: plan, start, leeway }
 }
 
 pub fn Gesture.drag_to(edit self, point: Point, level: Level) {
+  // A drag makes no new plan that breaks the limits.
+  claim @draft == old @draft
+    or @draft == @before
+    or keeps_limits(@draft, level.garden, level.fence_allowance)
+  claim @before == old @before
+
   if F64(distance(@start, point)) > @leeway / 2.0 { @is_drag = true }
   if not @is_drag { return }
   wanted = @wanted_at(point)

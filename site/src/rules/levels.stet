@@ -3,7 +3,7 @@
 import ./garden { Bed, Garden, Rectangle }
 import ./geometry { Point, line }
 import ./lawn { Variety }
-import ./plan { Objection, Plan }
+import ./plan { Objection, Plan, keeps_limits }
 import ./report { Targets }
 
 pub data Level {
@@ -19,6 +19,8 @@ pub data Level {
 }
 
 pub fn Level.objection_to(self, plan: Plan) -> Objection? {
+  claim (result is none) == keeps_limits(plan, @garden, @fence_allowance)
+
   plan.objection(@garden, @fence_allowance)
 }
 

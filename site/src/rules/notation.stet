@@ -2,7 +2,7 @@
 // and of each post.
 import ./geometry { Coordinate, Point, line }
 import ./levels { Level }
-import ./plan { Plan, RopeLength }
+import ./plan { Plan, RopeLength, keeps_limits }
 
 pub fn write(plan: Plan) -> Text {
   var text = "{plan.rope}-{plan.stake.x}-{plan.stake.y}"
@@ -15,6 +15,8 @@ pub fn write(plan: Plan) -> Text {
 
 // The text comes from outside, so this is none unless it's a plan that the level allows.
 pub fn parse(text: Str, level: Level) -> Plan? {
+  claim if result is some(parsed) { keeps_limits(parsed, level.garden, level.fence_allowance) }
+
   var numbers = List<Coordinate>()
   for part in text.split('-') { numbers.push(try Coordinate.of(try part.to_int())) }
 

@@ -14,6 +14,9 @@ test "text that's damaged, or that breaks the level's limits, is refused" {
     "3001-500-500",
     "3000-500-99999999999",
     "3000-6750-3250",
+    "3000-500-501",
+    "3000-500-500-0-0-251-0",
+    "3000-500-500-0-0-250-1",
     "3000-500-500-0-0-9000-0",
     "3000-500-500" + "-0-0-250-0".repeat(3),
   )

@@ -1,5 +1,5 @@
 // What the player decides, and the limits on it.
-import ./garden { Garden, Rectangle, hedge }
+import ./garden { Garden, Shed, hedge }
 import ./geometry { Point, Segment, distance, is_clear, meter }
 import ./tether { Tether }
 
@@ -24,8 +24,35 @@ pub table Objection | message: Str {
   fence_in_shed     | "A fence can't go through the shed."
 }
 
+// The limits as README.md gives them. The figures are written out, so that a slip in a constant or
+// a helper can't change the code and its claim together.
+pub spec fn keeps_limits(plan: Plan, garden: Garden, allowance: Int) -> Bool {
+  500 <= plan.rope <= 12_000
+    and plan.rope % 100 == 0
+    and is_on_grid(plan.stake)
+    and garden.is_grass(plan.stake)
+    and is_clear(plan.stake, plan.stake, plan.fences)
+    and plan.fences.size <= allowance
+    and every fence in plan.fences { can_stand(fence, garden) }
+}
+
+spec fn can_stand(fence: Segment, garden: Garden) -> Bool {
+  (across, down) = (fence.to.x - fence.from.x, fence.to.y - fence.from.y)
+  is_on_grid(fence.from)
+    and is_on_grid(fence.to)
+    and fence.from != fence.to
+    and across * across + down * down <= 2000 * 2000
+    and not (garden.shed is some(shed) and enters(fence, shed))
+}
+
+spec fn is_on_grid(point: Point) -> Bool {
+  0 <= point.x <= 10_000 and 0 <= point.y <= 8000 and point.x % 250 == 0 and point.y % 250 == 0
+}
+
 // Why this plan can't be set out in a garden that has `allowance` fences to spare, if it can't.
 pub fn Plan.objection(self, garden: Garden, allowance: Int) -> Objection? {
+  claim (result is none) == keeps_limits(self, garden, allowance)
+
   if @fences.size > allowance { return :too_many_fences }
   if not is_peg(@stake) or not garden.is_grass(@stake) { return :stake_off_grass }
   for fence in @fences {
@@ -42,7 +69,7 @@ pub fn is_peg(point: Point) -> Bool {
   hedge.holds(point) and point.x % peg_spacing == 0 and point.y % peg_spacing == 0
 }
 
-fn enters(fence: Segment, shed: Rectangle) -> Bool {
+fn enters(fence: Segment, shed: Shed) -> Bool {
   inside = shed.without_edges()
   inside.holds(fence.from) or not is_clear(fence.from, fence.to, inside.sides())
 }
