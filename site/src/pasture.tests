@@ -60,6 +60,28 @@ test "a good plan, drawn by hand, wins gold" {
   expect text_of(tab, "#score, h3") == "Lawn mown (best 80%) 80% | Gold rosette!"
 }
 
+test "the verdict gives the rosette that's won, and what the next would take" {
+  set_time_limit(120s)
+  tab = open_garden()
+  tab.click("Show the gardener's plan")
+
+  // These mow 61.6%, 63.0%, 69.9%, 71.5% and 78.3%, where the targets are 62%, 70% and 77%.
+  cases: List<(Text, Text, Text)> = [
+    ("6600", "", "Still rather shaggy Another 1% would win bronze."),
+    ("6700", ", bronze", "Bronze rosette! Another 7% would win silver."),
+    ("7200", ", bronze", "Bronze rosette! Another 1% would win silver."),
+    ("7300", ", silver", "Silver rosette! Another 6% would win gold."),
+    ("7700", ", gold", "Gold rosette! The gardener is thinking of selling the mower."),
+  ]
+  for (rope, award, verdict) in cases {
+    tab.type("Rope", rope)
+    graze_at_once(tab)
+    expect text_of(tab, ".verdict") == verdict and tab.is_visible("The Cottage Lawn{award}")
+    expect tab.is_visible("Next garden") == not award.is_empty()
+    tab.click("Try again")
+  }
+}
+
 test "a double click doesn't skip the show" {
   tab = open_garden()
   tab.double_click("Let her graze")

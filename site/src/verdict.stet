@@ -2,7 +2,7 @@
 import ./game
 import ./meter { Ribbon }
 import ./pasture
-import ./rules/report { Report, Rosette, Targets }
+import ./rules/report { Report, Targets }
 
 pub view Verdict() {
   tally = pasture.tally
@@ -25,10 +25,9 @@ fn judgment(tally: Report, targets: Targets) -> (Text, Text) {
     return ("Oh no, the tulips!", "There's no rosette unless she leaves every one standing.")
   }
 
-  percent = tally.percent_mown()
   headline = tally.rosette(targets).map(won => "{won.title} rosette!") else "Still rather shaggy"
-  remark = match Rosette.all.first_where(rosette => percent < targets.percent_for(rosette)) {
-    some(next) => "Another {targets.percent_for(next) - percent}% would win {next.name}."
+  remark = match targets.shortfall_at(tally.percent_mown()) {
+    some(short) => "Another {short.percent}% would win {short.rosette.name}."
     none => "The gardener is thinking of selling the mower."
   }
 
