@@ -16,6 +16,24 @@ test "each garden keeps its own plan, even after a reload" {
   expect shows_stake(tab, 1000, 7000)
 }
 
+test "each garden shows its own targets and its stock of fences" {
+  tab = open_garden()
+  gardens: List<(Text, Text)> = [
+    ("The Potting Shed", "Bronze 48% | Silver 57% | Gold 64% | 3 of 3"),
+    ("The Centerpiece", "Bronze 45% | Silver 60% | Gold 73% | 4 of 4"),
+    ("The Avenue", "Bronze 41% | Silver 45% | Gold 49% | 3 of 3"),
+    ("The Walled Garden", "Bronze 50% | Silver 62% | Gold 72% | 3 of 3"),
+    ("The Serpentine", "Bronze 55% | Silver 72% | Gold 87% | 4 of 4"),
+    ("Four Corners", "Bronze 47% | Silver 55% | Gold 63% | 4 of 4"),
+    ("Show Day", "Bronze 40% | Silver 55% | Gold 70% | 8 of 8"),
+    ("The Cottage Lawn", "Bronze 62% | Silver 70% | Gold 77% | 1 of 2"),
+  ]
+  for (title, expected) in gardens {
+    tab.click(title)
+    expect text_of(tab, ".targets li, #fences-left") == expected
+  }
+}
+
 test "the best score is kept, and neither a worse one nor one that cost tulips replaces it" {
   tab = open_blank_tab()
   tab.store(:local, "plans", `{"cottage":"7800-2000-7750-6000-4000-8000-4000-6000-4000-6000-2000"}`)

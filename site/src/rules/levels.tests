@@ -1,5 +1,8 @@
 import ./lawn { Lawn }
+import ./plan { RopeLength, longest_rope, rope_step }
 import ./report { Report }
+import ./sketches { stakes_in }
+import ./temptation { way_to_nearest_tulip }
 
 // A separate program counted the tufts that each gardener's plan mows, and those in its garden.
 const counted = [
@@ -17,6 +20,46 @@ test "every garden can be won, and its plans keep to its limits" {
   report = Report(lawn)
   expect report.rosette(level.targets) == :gold
   expect (report.tufts_eaten, report.tufts()) == counted[i]
+}
+
+test "gold is a little under the gardener's score, and silver is about halfway to it from bronze" {
+  i = each(0..all.size)
+  (targets, (mown, tufts)) = (all[i].targets, counted[i])
+  expect 1 <= 100 * mown / tufts - targets.gold <= 6
+  expect (2 * targets.silver - targets.bronze - targets.gold).abs() <= 2
+}
+
+test "no rosette can be won without a fence" {
+  set_time_limit(120s)
+  level = all[each(0..all.size)]
+  plants = level.garden.plants()
+  for stake in stakes_in(level.garden) {
+    var plan = Plan { stake, rope: longest_rope }
+    nearest =
+      way_to_nearest_tulip(plan.tether(level.garden), plants) else panic("no tulip is at risk")
+
+    // This is the longest rope that spares it, unless even the shortest is too long.
+    plan.rope =
+      RopeLength.of(min((nearest.length - 1).round_down(rope_step), longest_rope)) else continue
+    report = Report(Lawn.grazed(plan.tether(level.garden), plants))
+    expect report.losses.is_empty() and report.rosette(level.targets) is none
+  }
+}
+
+test "no garden opens already won" {
+  level = all[each(0..all.size)]
+  lawn = Lawn.grazed(level.opening_plan.tether(level.garden), level.garden.plants())
+  expect Report(lawn).rosette(level.targets) is none
+}
+
+test "the gardens follow each other in order, under the ids that saves and links use" {
+  var level = all[0], ids: List<Text> = [all[0].id]
+  while level.next() is some(next) {
+    ids.push(next.id)
+    level = next
+  }
+
+  expect ids.join(" ") == "cottage shed centerpiece avenue walled serpentine corners show"
 }
 
 test "no two levels share an id" { expect Set.of(all.map(level => level.id)).size == all.size }
