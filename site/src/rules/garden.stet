@@ -45,7 +45,17 @@ pub fn Rectangle.without_edges(self) -> Rectangle {
 // The hedge, the walls and the shed all stop a rope just as a fence does.
 pub fn Garden.barriers(self) -> List<Segment> { hedge.sides() + @walls + (@shed?.sides() else []) }
 
+// Whether a point is inside the hedge and outside any shed, and on the edge of neither.
+pub spec fn is_in_the_open(point: Point, garden: Garden) -> Bool {
+  is_in_shed = garden.shed is some(shed)
+    and shed.left <= point.x <= shed.right
+    and shed.top <= point.y <= shed.bottom
+  0 < point.x < 10_000 and 0 < point.y < 8000 and not is_in_shed
+}
+
 pub fn Garden.is_grass(self, point: Point) -> Bool {
+  claim if result { is_in_the_open(point, self) }
+
   hedge.without_edges().holds(point)
     and @beds.all(bed => bed.spine.distance_to(point) > F64(bed.radius))
     and @walls.all(wall => wall.distance_to(point) > F64(wall_half_width))

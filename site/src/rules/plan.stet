@@ -78,6 +78,14 @@ pub fn Plan.tether(self, garden: Garden) -> Tether {
   claim result.stake == @stake and result.rope == @rope
   claim every fence in @fences { result.fences.has(fence) }
   claim every wall in garden.walls { result.fences.has(wall) }
+  claim every side in hedge.sides() { result.fences.has(side) }
+  claim if garden.shed is some(shed) {
+    every side in shed.sides() { result.fences.has(side) }
+  }
+
+  // Nothing else stops the rope.
+  claim result.fences.size
+    == @fences.size + garden.walls.size + (if garden.shed is none { 4 } else { 8 })
 
   Tether(@stake, @rope, @fences + garden.barriers())
 }
