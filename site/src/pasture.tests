@@ -105,6 +105,16 @@ test "a goat that's penned in a corner eats only that, however long her rope" {
   expect text_of(tab, "#tufts") == "13 eaten + 1,939 standing = 1,952 tufts"
 }
 
+test "the tulips right under a fence are spared, in the forecast and in the report" {
+  tab = open_garden(address: "/#cottage:12000-2000-4000-5750-3250-7750-3250")
+
+  // The fence stands on the bed's middle row, which has five.
+  expect text_of(tab, "#danger") == "She can reach 14 tulips!"
+  graze_at_once(tab)
+  expect text_of(tab, "#score, h3") == "Lawn mown 100% | Oh no, the tulips!"
+  expect text_of(tab, "#lost, .losses li") == "Flowers lost 14 | Red Emperor 14 of 19"
+}
+
 test "the picture follows the goat, and loses just the tulips that she eats" {
   tab = open_garden()
 

@@ -85,7 +85,7 @@ pub fn is_clear(from: Point, to: Point, fences: [Segment]) -> Bool {
 }
 
 // Whether the point that's s/n of the way along `a` is also t/n of the way along `b`.
-spec fn meet(a: Segment, b: Segment, s: Int, t: Int, n: Int) -> Bool {
+pub spec fn meet(a: Segment, b: Segment, s: Int, t: Int, n: Int) -> Bool {
   n > 0
     and 0 <= s <= n
     and 0 <= t <= n

@@ -30,3 +30,9 @@ test "a bite doesn't stretch the rope" {
   lawn.eat_around(Point(-3000, 0))
   expect lawn.eaten == [tulip]
 }
+
+test "a tuft or a tulip is spared right under a fence, but not a millimeter from it" {
+  kind = each(Kind.tuft, Kind.tulip(:ballerina))
+  plants = [999, 1000, 1001].map(x => Plant { at: Point(x, 0), kind })
+  expect Lawn.grazed(small_lawn().tether, plants).standing == [plants[1]]
+}

@@ -1,7 +1,8 @@
-import ./lawn { Lawn }
-import ./plan { RopeLength, longest_rope, rope_step }
+import ./geometry { Segment, distance, is_clear }
+import ./lawn { Lawn, is_tuft }
+import ./plan { RopeLength, longest_fence, longest_rope, rope_step }
 import ./report { Report }
-import ./sketches { stakes_in }
+import ./sketches { all_pegs, stakes_in }
 import ./temptation { way_to_nearest_tulip }
 
 // A separate program counted the tufts that each gardener's plan mows, and those in its garden.
@@ -44,6 +45,31 @@ test "no rosette can be won without a fence" {
     report = Report(Lawn.grazed(plan.tether(level.garden), plants))
     expect report.losses.is_empty() and report.rosette(level.targets) is none
   }
+}
+
+fn can_be_under_a_fence(spot: Point) -> Bool {
+  pegs = all_pegs().filter(peg => distance(peg, spot) <= longest_fence)
+  fences = pegs.flat_map(from => pegs.map(to => Segment(from, to)))
+  not is_clear(spot, spot, fences.filter(fence => distance(fence.from, fence.to) <= longest_fence))
+}
+
+test "no bed can be saved just by standing fences on its tulips" {
+  level = all[each(0..all.size)]
+  for bed in level.garden.beds {
+    tulips = Garden { beds: [bed] }.plants().filter(plant => not is_tuft(plant))
+    expect tulips.any(tulip => not can_be_under_a_fence(tulip.at))
+  }
+}
+
+test "no gardener's plan owes its rosette to a fence that stands on a tulip" {
+  level = all[each(0..all.size)]
+  tether = level.gardeners_plan.tether(level.garden)
+  tulips = level.garden.plants().filter(plant => not is_tuft(plant))
+  covered = tulips.map(tulip => tulip.at).filter(at => not is_clear(at, at, tether.fences))
+  beside = covered.flat_map(
+    at => [(1, 0), (-1, 0), (0, 1), (0, -1)].map(((x, y)) => Point(at.x + x, at.y + y))
+  )
+  expect not beside.any(spot => tether.reaches(spot))
 }
 
 test "no garden opens already won" {

@@ -3,7 +3,7 @@
 // A rope may not even touch a fence, so it bends at a post's corners, which are the four points a
 // millimeter from it each way. An anchor is the shortest way to a corner, or the empty way at the
 // stake. The shortest way to anywhere else is an anchor and one more straight leg.
-import ./geometry { Point, Segment, distance, is_clear }
+import ./geometry { Point, Segment, a_shared_point_is_a_touch, distance, is_clear, meet }
 import ./way { Way, avoids, length_of }
 
 pub type Tether {
@@ -169,4 +169,20 @@ proof fn no_anchor_is_beaten(tether: Tether, other: [Point]) {
   claim has_way_within(tether.anchors, other[other.size - 1], length_of(other))
 
   if other.size > 1 { no_anchor_is_beaten(tether, other[..other.size - 1]) }
+}
+
+// Every way to a spot under a fence touches that fence, so a tuft or a tulip there is spared.
+pub proof fn nothing_under_a_fence_is_reached(
+  tether: Tether,
+  spot: Point,
+  fence: Segment,
+  t: Int,
+  n: Int,
+) {
+  require tether.fences.has(fence) and meet(Segment(spot, spot), fence, n, t, n)
+  claim not tether.reaches(spot)
+
+  prove every anchor in tether.anchors { not is_clear(anchor.end, spot, tether.fences) } by {
+    a_shared_point_is_a_touch(Segment(anchor.end, spot), fence, n, t, n)
+  }
 }
