@@ -1,10 +1,10 @@
 // The counts of tufts and tulips here were worked out by a separate program.
-import test_tabs { BrowserTab, becomes_true, css, wait }
-import ./hands { click_at, color_of, drag, graze_at_once, open_garden, shows_stake, text_of }
+import test_tabs { becomes_true, css, wait }
+import ./hands {
+  click_at, color_of, drag, graze_at_once, looks_mown, open_garden, shows_stake, text_of,
+}
 
 with test_tabs
-
-fn looks_mown(tab: BrowserTab, x: Int, y: Int) -> Bool { color_of(tab, "#ground", x, y).r > 140 }
 
 test "the forecast warns of tulips just when the rope is long enough" {
   tab = open_garden()

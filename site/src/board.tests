@@ -1,0 +1,71 @@
+// These read the picture back, for a rope that rounds more posts than the shade has colors.
+import test_tabs { BrowserTab }
+import ./hands { color_of, graze_at_once, is_shaded, looks_mown, open_garden }
+import ./rules/geometry { Point }
+import ./rules/levels
+import ./rules/notation
+import ./rules/plan { Plan }
+import ./rules/way { Way }
+
+with test_tabs
+
+const show_day = levels.all[7]
+
+// The fences make a shepherd's crook that stands on the bottom hedge. The stake is to its left, so
+// the rope winds clockwise round its head.
+const crook = Plan {
+  stake: Point(4750, 6000),
+  rope: 6000,
+  fences: Way.through([
+    Point(5000, 8000), Point(5000, 6000), Point(5000, 4500), Point(4500, 4250), Point(4500, 3750),
+    Point(5000, 3500), Point(5500, 3750), Point(5500, 4250),
+  ]).legs(),
+}
+
+fn open_crook() -> BrowserTab {
+  open_garden(address: "/#{show_day.id}:{notation.write(crook)}")
+}
+
+// Spots all over the lawn, either in her reach or out of it. None is near the edge of her reach or
+// of the grass, where outlines and tall tufts overlap.
+fn spots(in_reach: Bool) -> List<Point> {
+  tether = crook.tether(show_day.garden)
+  grid = List.filled_by(20 * 16, n => Point(350 + n % 20 * 500, 350 + n / 20 * 500))
+  grid.filter(spot => {
+    nearby = List.filled_by(9, n => Point(spot.x + (n % 3 - 1) * 300, spot.y + (n / 3 - 1) * 300))
+    nearby.all(point => show_day.garden.is_grass(point) and tether.reaches(point) == in_reach)
+  })
+}
+
+fn expect_her_reach(is_painted: fn(Point) -> Bool) {
+  (reached, spared) = (spots(true), spots(false))
+  expect reached.size > 100 and spared.size > 20
+  expect reached.filter(spot => not is_painted(spot)) == []
+  expect spared.filter(spot => is_painted(spot)) == []
+}
+
+test "all of her reach is shaded, and nothing else" {
+  set_time_limit(120s)
+  tab = open_crook()
+  expect_her_reach(spot => is_shaded(tab, spot.x, spot.y))
+}
+
+test "all of her reach is left looking mown, and nothing else" {
+  set_time_limit(120s)
+  tab = open_crook()
+  graze_at_once(tab)
+  expect_her_reach(spot => looks_mown(tab, spot.x, spot.y))
+}
+
+test "the shade grows warmer past each of four posts, and then stays as it is" {
+  tab = open_crook()
+
+  // The ways to these round no posts, one post, and so on up to five.
+  places = [(3000, 5000), (4330, 1500), (5500, 2000), (7000, 3500), (6500, 5250), (5250, 5500)]
+  colors = places.map(((x, y)) => color_of(tab, "#shade", x, y))
+  expect colors.all(color => 80 <= color.a <= 180)
+
+  warmth = colors.map(color => Int(color.b) - Int(color.g))
+  for posts in 1..=4 { expect warmth[posts] > warmth[posts - 1] + 20 }
+  expect (warmth[5] - warmth[4]).abs() <= 4
+}
