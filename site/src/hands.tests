@@ -21,7 +21,9 @@ pub fn color_of(tab: BrowserTab, layer: Str, x: Int, y: Int) -> TestColor {
 
 pub fn is_shaded(tab: BrowserTab, x: Int, y: Int) -> Bool { color_of(tab, "#shade", x, y).a > 0 }
 
-pub fn looks_mown(tab: BrowserTab, x: Int, y: Int) -> Bool { color_of(tab, "#ground", x, y).r > 140 }
+pub fn looks_mown(tab: BrowserTab, x: Int, y: Int) -> Bool {
+  color_of(tab, "#ground", x, y).r > 140
+}
 
 pub fn point(tab: BrowserTab, x: Int, y: Int) {
   (left, top) = pixel_of(tab, x, y)

@@ -2,6 +2,8 @@
 // touches a fence is decided exactly.
 import vectors { Vec2, vec2 }
 
+part proofs/geometry
+
 pub const meter = 1000
 
 // This is far beyond any garden, and small enough that no product overflows.
@@ -109,19 +111,21 @@ pub proof fn a_clear_rope_meets_no_fence(rope: Segment, fences: [Segment], s: In
   }
 }
 
-proof fn ends_straddle(a: Segment, b: Segment, s: Int, t: Int, n: Int) {
-  require meet(a, b, s, t, n)
-  claim not a.has_to_one_side(b)
+// The point that's s/n of the way along one line, and t/n of the way along another.
+pub spec data Meeting { s: Int, t: Int, n: Int }
 
-  // x and y are n times the shared point's offset from a's start.
-  (dx, dy) = (a.to.x - a.from.x, a.to.y - a.from.y)
-  x = (b.from.x - a.from.x) * (n - t) + (b.to.x - a.from.x) * t
-  y = (b.from.y - a.from.y) * (n - t) + (b.to.y - a.from.y) * t
+pub spec fn have_a_meeting(a: Segment, b: Segment) -> Bool {
+  any at: Meeting { meet(a, b, at.s, at.t, at.n) }
+}
 
-  // That point is on a's line, so its side is zero.
-  prove x == dx * s and y == dy * s
-  prove dx * y - dy * x == 0
+// `touches` makes nothing up, so the rope is never stopped by a fence that it doesn't meet.
+pub proof fn a_touch_is_a_shared_point(a: Segment, b: Segment) {
+  require a.touches(b)
+  claim have_a_meeting(a, b)
 
-  // Its side is also a weighted mean of the sides of b's ends, so those can't have the same sign.
-  prove a.side_of(b.from) * (n - t) + a.side_of(b.to) * t == dx * y - dy * x
+  if a.side_of(b.from) != a.side_of(b.to) {
+    slanted_lines_cross(a, b)
+  } else {
+    parallel_lines_overlap(a, b)
+  }
 }
