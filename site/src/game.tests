@@ -89,3 +89,14 @@ test "two tabs in different gardens don't lose each other's plans" {
   second.click("The Cottage Lawn")
   expect text_of(second, "#rope-length") == "1.1 m"
 }
+
+test "a goat that finishes late doesn't wipe out a better score from another tab" {
+  set_time_limit(120s)
+  (first, second) = (open_garden(), open_garden())
+  first.type("Rope", "3000")
+  first.click("Let her graze")
+  second.click("Show the gardener's plan")
+  graze_at_once(second)
+  first.click("Skip to the end")
+  expect text_of(first, "#score") == "Lawn mown (best 80%) 34%"
+}

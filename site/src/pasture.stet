@@ -22,6 +22,11 @@ pub type Phase = planning | grazing | done
 
 pub var outing: Grazing? = none
 
+// She's always grazing the garden and the plan that are on the screen.
+tested claim if @outing is some(outing) {
+  outing.lawn.tether == survey.tether and outing.lawn.original == survey.plants
+}
+
 pub live phase: Phase = match @outing?.is_done {
   none => :planning
   some(false) => :grazing

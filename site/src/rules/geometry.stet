@@ -49,9 +49,10 @@ pub fn squared_distance(a: Point, b: Point) -> Int {
 
 // This is rounded up, so that rounding never lends the goat any rope.
 pub fn distance(a: Point, b: Point) -> Int {
+  spec exact_square = (b.x - a.x) * (b.x - a.x) + (b.y - a.y) * (b.y - a.y)
   claim 0 <= result <= 300_000
-  claim result * result >= (b.x - a.x) * (b.x - a.x) + (b.y - a.y) * (b.y - a.y)
-  claim result == 0 or (result - 1) * (result - 1) < squared_distance(a, b)
+  claim result * result >= exact_square
+  claim result == 0 or (result - 1) * (result - 1) < exact_square
 
   squared = squared_distance(a, b)
   root = squared.isqrt()
@@ -82,6 +83,8 @@ pub fn Segment.touches(self, other: Segment) -> Bool {
 
 // Whether the straight line between two points touches none of the fences.
 pub fn is_clear(from: Point, to: Point, fences: [Segment]) -> Bool {
+  claim result == every fence in fences { not Segment(from, to).touches(fence) }
+
   leg = Segment { from, to }
   fences.all(fence => not leg.touches(fence))
 }

@@ -89,6 +89,7 @@ fn Grazing.lay_rope(edit self, way: Way) {
 
 // Skips the rest of the walk, and leaves the lawn as that would have.
 pub fn Grazing.finish(edit self) {
+  claim @is_done
   claim @lawn.original == old @lawn.original and @lawn.tether == old @lawn.tether
 
   @strides_left.clear()

@@ -32,7 +32,7 @@ pub type Lawn {
   claim @eaten.count(is_tuft) + @standing.count(is_tuft) == @original.count(is_tuft)
 
 pub fn Lawn.new(take tether: Tether, plants: [Plant]) -> Lawn {
-  claim result.original == plants and result.eaten.is_empty()
+  claim result.original == plants and result.tether == tether and result.eaten.is_empty()
 
   Lawn { tether, original: plants, standing: plants, eaten: [] }
 }
@@ -54,6 +54,13 @@ pub fn can_bite(goat: Point, plant: Point, fences: [Segment]) -> Bool {
 
 pub fn Lawn.eat_around(edit self, goat: Point) {
   claim @original == old @original and @tether == old @tether
+
+  // Nothing grows back, and nothing vanishes far from her or across a fence.
+  claim @eaten.size >= old @eaten.size and @eaten[..old @eaten.size] == old @eaten
+  claim every plant in @eaten[old @eaten.size..] {
+    squared_distance(goat, plant.at) <= bite_radius * bite_radius
+      and is_clear(goat, plant.at, @tether.fences)
+  }
 
   @eat(goat)
 }
@@ -77,4 +84,12 @@ fn Lawn.eat(edit self, near: Point?) {
 
   @eaten.append(mouthful)
   @standing = spared
+}
+
+// What she has eaten at the end depends on the plan alone. So the forecast, a grazing that's
+// watched and one that's skipped all give the same figures.
+pub proof fn a_finished_lawn_has_lost_just_her_reach(lawn: Lawn, kind: Kind) {
+  require every plant in lawn.standing { not lawn.tether.reaches(plant.at) }
+  claim lawn.eaten.count(plant => plant.kind == kind)
+    == lawn.original.count(plant => plant.kind == kind and lawn.tether.reaches(plant.at))
 }
