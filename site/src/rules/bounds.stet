@@ -27,24 +27,12 @@ pub proof fn the_rope_stays_in_the_open(plan: Plan, garden: Garden, rope: [Point
 proof fn is_clear_both_ways(from: Point, to: Point, fences: [Segment]) {
   require is_clear(from, to, fences)
   claim is_clear(to, from, fences)
-
-  prove every fence in fences { not Segment(to, from).touches(fence) } by {
-    prove Segment(to, from).side_of(fence.from) == -Segment(from, to).side_of(fence.from)
-    prove Segment(to, from).side_of(fence.to) == -Segment(from, to).side_of(fence.to)
-  }
 }
 
 proof fn no_leg_gets_out(from: Point, to: Point, pen: Rectangle, fences: [Segment]) {
   require every side in pen.sides() { fences.has(side) }
   require pen.holds(from) and is_clear(from, to, fences)
   claim pen.left < to.x < pen.right and pen.top < to.y < pen.bottom
-
-  (leg, sides) = (Segment(from, to), pen.sides())
-  prove every side in sides { not leg.touches(side) }
-  misses_a_row(leg, sides[0])
-  misses_a_column(leg, sides[1])
-  misses_a_row(leg, sides[2])
-  misses_a_column(leg, sides[3])
 
   (x, y) = (to.x - from.x, to.y - from.y)
   (left, right) = (pen.left - from.x, pen.right - from.x)
@@ -60,34 +48,6 @@ spec fn misses(x: Int, y: Int, at: Int, first: Int, last: Int) -> Bool {
     or at > max(0, x)
     or (x * first < y * at and x * last < y * at)
     or (x * first > y * at and x * last > y * at)
-}
-
-proof fn misses_a_column(leg: Segment, side: Segment) {
-  require side.from.x == side.to.x and not leg.touches(side)
-  require min(side.from.y, side.to.y) <= leg.from.y <= max(side.from.y, side.to.y)
-
-  spec start = leg.from
-  claim misses(
-    leg.to.x - start.x,
-    leg.to.y - start.y,
-    side.from.x - start.x,
-    side.from.y - start.y,
-    side.to.y - start.y,
-  )
-}
-
-proof fn misses_a_row(leg: Segment, side: Segment) {
-  require side.from.y == side.to.y and not leg.touches(side)
-  require min(side.from.x, side.to.x) <= leg.from.x <= max(side.from.x, side.to.x)
-
-  spec start = leg.from
-  claim misses(
-    leg.to.y - start.y,
-    leg.to.x - start.x,
-    side.from.y - start.y,
-    side.from.x - start.x,
-    side.to.x - start.x,
-  )
 }
 
 proof fn ends_between(x: Int, y: Int, left: Int, right: Int, top: Int, bottom: Int) {
