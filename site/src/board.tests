@@ -1,4 +1,4 @@
-// These read the picture back, for a rope that rounds more posts than the shade has colors.
+// These read the picture back, to see that it shows what the rules have worked out.
 import test_tabs { BrowserTab }
 import ./hands { color_of, graze_at_once, is_shaded, looks_mown, open_garden }
 import ./rules/geometry { Point }
@@ -12,7 +12,7 @@ with test_tabs
 const show_day = levels.all[7]
 
 // The fences make a shepherd's crook that stands on the bottom hedge. The stake is to its left, so
-// the rope winds clockwise round its head.
+// the rope winds clockwise round its head, past more posts than the shade has colors.
 const crook = Plan {
   stake: Point(4750, 6000),
   rope: 6000,
@@ -68,4 +68,37 @@ test "the shade grows warmer past each of four posts, and then stays as it is" {
   warmth = colors.map(color => Int(color.b) - Int(color.g))
   for posts in 1..=4 { expect warmth[posts] > warmth[posts - 1] + 20 }
   expect (warmth[5] - warmth[4]).abs() <= 4
+}
+
+test "the tufts out of her reach are still painted when she has finished" {
+  tab = open_crook()
+  row = List.filled_by(12, n => 8000 + 30 * n)
+  before = row.map(x => color_of(tab, "#ground", x, 5500).g)
+  expect Set.of(before).size > 3
+  graze_at_once(tab)
+  expect row.map(x => color_of(tab, "#ground", x, 5500).g) == before
+}
+
+fn are_covered(tab: BrowserTab, places: [(Int, Int)]) -> List<Bool> {
+  places.map(((x, y)) => color_of(tab, "#scene", x, y).a == 255)
+}
+
+test "walls are painted where they stop the rope, and their gaps are left open" {
+  tab = open_garden(address: "/#serpentine:500-500-7500")
+  expect not are_covered(tab, [(3250, 100), (3250, 5400), (6750, 2600), (6750, 7900)]).has(false)
+  expect not are_covered(tab, [(3250, 5900), (6750, 2000)]).has(true)
+}
+
+test "the shed is painted on its own ground" {
+  tab = open_garden(address: "/#shed:500-500-7500")
+  expect not are_covered(tab, [(5100, 2100), (6900, 2100), (5100, 3900), (6900, 3900)]).has(false)
+  expect not are_covered(tab, [(4800, 3000), (7200, 3000), (6000, 1800), (6000, 4200)]).has(true)
+}
+
+test "every bed is painted with soil, from end to end" {
+  tab = open_crook()
+  for end in show_day.garden.beds.flat_map(bed => [bed.spine.from, bed.spine.to]) {
+    color = color_of(tab, "#ground", end.x, end.y)
+    expect (color.r, color.g, color.b) == (95, 63, 41)
+  }
 }

@@ -23,6 +23,13 @@ test "a drag is one step to undo, and so is a run of changes to the rope" {
   expect tab.is_disabled("Redo")
 }
 
+test "a step that's redone is still there after a reload" {
+  tab = open_garden()
+  for key in ["]", "ctrl+z", "ctrl+shift+z"] { tab.press(key) }
+  tab.reload()
+  expect text_of(tab, readout) == "4.1 m | 1 of 2"
+}
+
 test "a key that's pressed in the middle of a drag abandons it" {
   tab = open_garden()
   tab.press("]")
