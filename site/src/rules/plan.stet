@@ -84,8 +84,12 @@ pub fn Plan.tether(self, garden: Garden) -> Tether {
   }
 
   // Nothing else stops the rope.
-  claim result.fences.size
-    == @fences.size + garden.walls.size + (if garden.shed is none { 4 } else { 8 })
+  claim every fence in result.fences {
+    @fences.has(fence)
+      or garden.walls.has(fence)
+      or hedge.sides().has(fence)
+      or (garden.shed is some(shed) and shed.sides().has(fence))
+  }
 
   Tether(@stake, @rope, @fences + garden.barriers())
 }
