@@ -1,5 +1,5 @@
 import test_tabs { open_blank_tab, wait }
-import ./hands { click_at, graze_at_once, open_garden, shows_stake, text_of }
+import ./hands { click_at, drag, graze_at_once, open_garden, shows_stake, text_of }
 
 with test_tabs
 
@@ -14,6 +14,30 @@ test "each garden keeps its own plan, even after a reload" {
   expect text_of(tab, "h2") == "The Potting Shed" and shows_stake(tab, 9000, 1000)
   tab.click("The Cottage Lawn")
   expect shows_stake(tab, 1000, 7000)
+}
+
+test "Undo brings back a plan that a link replaced, even on a later visit" {
+  set_time_limit(120s)
+  tab = open_garden()
+  drag(tab, (1000, 7000), (3000, 7000))
+  tab.visit("/#cottage:2200-500-500")
+  tab.reload()
+  expect tab.is_enabled("Undo")
+  tab.click("Undo")
+  expect text_of(tab, "#rope-length, #fences-left") == "4.0 m | 0 of 2"
+}
+
+test "Undo brings back a plan that the gardener's replaced, even after the next garden" {
+  set_time_limit(120s)
+  tab = open_garden()
+  tab.type("Rope", "1100")
+  tab.click("Show the gardener's plan")
+  graze_at_once(tab)
+  tab.click("Next garden")
+  tab.click("The Cottage Lawn, gold")
+  expect tab.is_enabled("Undo")
+  tab.click("Undo")
+  expect text_of(tab, "#rope-length, #fences-left") == "1.1 m | 1 of 2"
 }
 
 test "each garden shows its own targets and its stock of fences" {
