@@ -27,8 +27,8 @@ pub live available = Command.all.filter(command => match command {
   :go_on | :share | :mute | :help => true
   _ if pasture.phase != :planning => false
   :remove => editor.selected is not none
-  :undo => game.history.can_undo()
-  :redo => game.history.can_redo()
+  :undo => not game.history.earlier.is_empty()
+  :redo => not game.history.later.is_empty()
   else => true
 })
 

@@ -1,24 +1,33 @@
 // The garden that's being played and the plan for it, which the browser keeps for the next visit.
 import json { Json }
 import storage
-import extra/undo { History }
+import ./rules/drafts { Drafts }
 import ./rules/levels { Level }
 import ./rules/notation
 import ./rules/plan { Plan }
 
+type SavedDrafts = distinct Map<Text, Drafts>
 type SavedPlans = distinct Map<Text, Text>
 type BestPercents = distinct Map<Text, Int>
+SavedDrafts is Json
 SavedPlans is Json
 BestPercents is Json
 
-// All three go by a level's id.
+// All of these go by a level's id.
 live last_visited = storage.slot<Text>("garden", "")
-live saved_plans = storage.slot("plans", SavedPlans(Map()))
+live saved_drafts = storage.slot("drafts", SavedDrafts(Map()))
 live best_percents = storage.slot("best", BestPercents(Map()))
 
+// Earlier versions of the page saved a plan by itself. It's read until its garden is next edited.
+live older_plans = storage.slot("plans", SavedPlans(Map()))
+
 pub var level = levels.find(@last_visited.value) else levels.all[0]
-pub var plan = saved_plan_for(@level)
-pub var history = History<Plan>.new()
+
+pub live history = @saved_drafts.value.value.get(@level.id)
+  else Drafts(@older_plans.value.value.get(@level.id) else notation.write(@level.opening_plan))
+
+live saved_plan = notation.parse(@history.current, @level) else @level.opening_plan
+pub var plan = @saved_plan
 
 // This covers Undo and a change of garden, which don't go through `adopt`.
 tested claim @level.objection_to(@plan) is none
@@ -26,16 +35,10 @@ tested claim @level.objection_to(@plan) is none
 // The most of each lawn that has been mown with no tulip lost.
 pub live bests = @best_percents.value.value
 
-fn saved_plan_for(wanted: Level) -> Plan {
-  saved = @saved_plans.value
-  notation.parse(saved.value.get(wanted.id) else "", wanted) else wanted.opening_plan
-}
-
 pub fn open(next: Level) {
   if next.id == @level.id { return }
   @level = next
-  @plan = saved_plan_for(next)
-  @history.clear()
+  @plan = @saved_plan
   @last_visited.set(next.id)
 }
 
@@ -43,22 +46,19 @@ pub fn open(next: Level) {
 pub fn adopt(next: Plan, amends: Bool = false) {
   if @level.objection_to(next) is not none { panic("the editor let a bad plan through") }
   if next == @plan { return }
-  if not amends { @history.record(@plan) }
-  @plan = next
-  save_plan()
+  text = notation.write(next)
+  revise((edit it) => it.adopt(text, amends))
 }
 
-pub fn step_back() {
-  if @history.undo(edit @plan) { save_plan() }
-}
+pub fn step_back() { revise((edit it) => it.undo()) }
 
-pub fn step_forward() {
-  if @history.redo(edit @plan) { save_plan() }
-}
+pub fn step_forward() { revise((edit it) => it.redo()) }
 
-fn save_plan() {
-  (id, text) = (copy @level.id, notation.write(@plan))
-  @saved_plans.change(it => it.value[id] = copy text)
+// Every change to a plan goes through here.
+fn revise(change: pure fn(edit Drafts)) {
+  (id, first) = (copy @level.id, copy @history)
+  @saved_drafts.change(it => change(edit it.value.get_or_insert(id, first)))
+  @plan = @saved_plan
 }
 
 pub fn record_score(percent: Int) {

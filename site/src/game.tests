@@ -102,6 +102,37 @@ test "saved data that makes no sense is ignored" {
   expect text_of(tab, "h2, #rope-length") == "The Cottage Lawn | 4.0 m"
 }
 
+test "a plan that an earlier version saved is kept, and can be gone back to" {
+  tab = open_blank_tab()
+  tab.store(:local, "plans", `{"cottage":"1100-500-500","shed":"2200-500-500"}`)
+  tab.visit("/#cottage:3300-500-500")
+  tab.click("Undo")
+  expect text_of(tab, "#rope-length") == "1.1 m" and tab.is_disabled("Undo")
+  tab.click("The Potting Shed")
+  expect text_of(tab, "#rope-length") == "2.2 m"
+}
+
+test "a saved step that's damaged shows the opening plan, and Undo goes on past it" {
+  tab = open_blank_tab()
+  tab.store(:local, "drafts", `{"cottage":{"earlier":["1100-500-500"],"current":"?","later":[]}}`)
+  tab.visit("/")
+  expect text_of(tab, "#rope-length") == "4.0 m"
+  tab.click("Undo")
+  expect text_of(tab, "#rope-length") == "1.1 m"
+}
+
+test "editing and Undo still work when nothing can be saved" {
+  tab = open_garden()
+  tab.press("]")
+  tab.set_storage_full(true)
+  for button in ["Show the gardener's plan", "Start this garden over"] { tab.click(button) }
+  expect tab.is_visible("Your changes couldn't be saved on this device.")
+  for expected in ["7.8 m", "4.1 m", "4.0 m"] {
+    tab.click("Undo")
+    expect text_of(tab, "#rope-length") == expected
+  }
+}
+
 test "two tabs in different gardens don't lose each other's plans" {
   set_time_limit(120s)
   (first, second) = (open_garden(), open_garden())

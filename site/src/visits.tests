@@ -41,8 +41,9 @@ fn make_edit(tab: BrowserTab, move: Move, garden: Level, edit rng: Rng) {
     :peek => tab.click("Show the gardener's plan")
     :start_over => tab.click("Start this garden over")
 
-    // Escape ends the run of changes to the rope, so that each is a step.
-    else => for key in ["]", "escape"] { tab.press(key) }
+    // Escape ends the run of changes to the rope, so that each is a step. The first press may only
+    // close a tooltip.
+    else => for key in ["]", "escape", "escape"] { tab.press(key) }
   }
 }
 
