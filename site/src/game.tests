@@ -145,6 +145,17 @@ test "two tabs in different gardens don't lose each other's plans" {
   expect text_of(second, "#rope-length") == "1.1 m"
 }
 
+test "an edit in a tab that was left open keeps the fence that another tab drew" {
+  set_time_limit(120s)
+  (first, second) = (open_garden(), open_garden())
+  first.press("]")
+  drag(second, (1000, 7000), (3000, 7000))
+  second.close()
+  first.press("]")
+  first.reload()
+  expect text_of(first, "#rope-length, #fences-left") == "4.2 m | 0 of 2"
+}
+
 test "a goat that finishes late doesn't wipe out a better score from another tab" {
   set_time_limit(120s)
   (first, second) = (open_garden(), open_garden())
