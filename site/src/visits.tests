@@ -1,4 +1,4 @@
-// Random visits to the page, compared with a list of every plan that each garden has had.
+// Random visits in two tabs, compared with a list of every plan that each garden has had.
 import random { Rng }
 import test_tabs { BrowserTab, css }
 import ./hands { open_garden, text_of }
@@ -13,6 +13,11 @@ const gardens = [levels.all[0], levels.all[1]]
 
 fn plan_on(tab: BrowserTab) -> Text {
   "{text_of(tab, "#rope-length")}. {tab.name_of(css(".board"))}"
+}
+
+fn garden_on(tab: BrowserTab) -> Int {
+  title = text_of(tab, "h2")
+  gardens.find_where(garden => garden.title == title) else panic("it's in another garden")
 }
 
 fn Trail.add(edit self, plan: Str) {
@@ -47,21 +52,22 @@ fn make_edit(tab: BrowserTab, move: Move, garden: Level, edit rng: Rng) {
   }
 }
 
-test "whatever replaces a plan, and whatever happens next, Undo leads back to it" {
+test "both tabs show a garden's latest plan, and Undo leads back to every one before it" {
   set_time_limit(240s)
-  var rng = random.new(u64(each(0..3))), trails = List<Trail>(), here = 1
-  tab = open_garden()
+  var rng = random.new(u64(each(0..3))), trails = List<Trail>()
+  tabs = [open_garden(), open_garden()]
   for garden in gardens {
-    tab.click(garden.title)
-    trails.push(Trail { plans: [plan_on(tab)] })
+    tabs[0].click(garden.title)
+    trails.push(Trail { plans: [plan_on(tabs[0])] })
   }
 
   for move in shuffled_moves(edit rng) {
+    tab = tabs[rng.below(tabs.size)]
     tab.set_frame_rate(1)
-    if move == :change_garden { here = 1 - here }
+    here = garden_on(tab)
     edit trail = trails[here]
     match move {
-      :change_garden => tab.click(gardens[here].title)
+      :change_garden => tab.click(gardens[1 - here].title)
       :reload => tab.reload()
       :undo => {
         tab.press("ctrl+z")
@@ -77,14 +83,14 @@ test "whatever replaces a plan, and whatever happens next, Undo leads back to it
       }
     }
 
-    trail.expect_on(tab)
+    for either in tabs { trails[garden_on(either)].expect_on(either) }
   }
 
   for i, trail in trails {
-    tab.click(gardens[i].title)
+    tabs[0].click(gardens[i].title)
     for plan in reverse trail.plans[..=trail.at] {
-      expect plan_on(tab) == plan
-      tab.press("ctrl+z")
+      expect plan_on(tabs[0]) == plan
+      tabs[0].press("ctrl+z")
     }
   }
 }
