@@ -27,7 +27,10 @@ pub live history = @saved_drafts.value.value.get(@level.id)
   else Drafts(@older_plans.value.value.get(@level.id) else notation.write(@level.opening_plan))
 
 live saved_plan = notation.parse(@history.current, @level) else @level.opening_plan
+
+// This is the saved plan, unless another tab has changed that and this one has yet to catch up.
 pub var plan = @saved_plan
+pub live is_behind = @plan != @saved_plan
 
 // This covers Undo and a change of garden, which don't go through `adopt`.
 tested claim @level.objection_to(@plan) is none
@@ -35,10 +38,12 @@ tested claim @level.objection_to(@plan) is none
 // The most of each lawn that has been mown with no tulip lost.
 pub live bests = @best_percents.value.value
 
+pub fn catch_up() { @plan = @saved_plan }
+
 pub fn open(next: Level) {
   if next.id == @level.id { return }
   @level = next
-  @plan = @saved_plan
+  catch_up()
   @last_visited.set(next.id)
 }
 
@@ -46,8 +51,10 @@ pub fn open(next: Level) {
 pub fn adopt(next: Plan, amends: Bool = false) {
   if @level.objection_to(next) is not none { panic("the editor let a bad plan through") }
   if next == @plan { return }
-  text = notation.write(next)
-  revise((edit it) => it.adopt(text, amends))
+  (shown, text) = (notation.write(@plan), notation.write(next))
+
+  // If the last edit was another tab's, its plan stays a step to undo.
+  revise((edit it) => it.adopt(text, amends and it.current == shown))
 }
 
 pub fn step_back() { revise((edit it) => it.undo()) }
@@ -58,7 +65,7 @@ pub fn step_forward() { revise((edit it) => it.redo()) }
 fn revise(change: pure fn(edit Drafts)) {
   (id, first) = (copy @level.id, copy @history)
   @saved_drafts.change(it => change(edit it.value.get_or_insert(id, first)))
-  @plan = @saved_plan
+  catch_up()
 }
 
 pub fn record_score(percent: Int) {

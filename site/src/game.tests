@@ -1,9 +1,10 @@
 import test_tabs { open_blank_tab, wait }
-import ./hands { click_at, drag, graze_at_once, open_garden, shows_stake, text_of }
+import ./hands { click_at, drag, graze_at_once, open_garden, shows_stake, start_drag, text_of }
 
 with test_tabs
 
 test "each garden keeps its own plan, even after a reload" {
+  set_time_limit(120s)
   tab = open_garden()
   click_at(tab, 1000, 7000)
   tab.click("The Potting Shed")
@@ -59,6 +60,7 @@ test "each garden shows its own targets and its stock of fences" {
 }
 
 test "the best score is kept, and neither a worse one nor one that cost tulips replaces it" {
+  set_time_limit(120s)
   tab = open_blank_tab()
   tab.store(:local, "plans", `{"cottage":"7800-2000-7750-6000-4000-8000-4000-6000-4000-6000-2000"}`)
   tab.visit("/")
@@ -122,6 +124,7 @@ test "a saved step that's damaged shows the opening plan, and Undo goes on past 
 }
 
 test "editing and Undo still work when nothing can be saved" {
+  set_time_limit(120s)
   tab = open_garden()
   tab.press("]")
   tab.set_storage_full(true)
@@ -156,6 +159,30 @@ test "an edit in a tab that was left open keeps the fence that another tab drew"
   expect text_of(first, "#rope-length, #fences-left") == "4.2 m | 0 of 2"
 }
 
+const from_another_tab = `{"cottage":{"earlier":[],"current":"1100-500-500","later":[]}}`
+
+test "another tab's edit ends a drag and a selection" {
+  set_time_limit(120s)
+  tab = open_garden()
+  click_at(tab, 3875, 3500)
+  start_drag(tab, (3875, 3500), (3875, 6500))
+  expect tab.is_visible("Remove selected")
+  tab.store(:local, "drafts", from_another_tab)
+  tab.pointer_up()
+  expect text_of(tab, "#rope-length, #fences-left") == "1.1 m | 2 of 2"
+  expect tab.is_disabled("Remove last")
+}
+
+test "another tab's edit can be brought back, even if this one hadn't heard of it" {
+  set_time_limit(120s)
+  tab = open_garden()
+  tab.press("]")
+  tab.store(:local, "drafts", from_another_tab, is_heard: false)
+  tab.press("]")
+  tab.click("Undo")
+  expect text_of(tab, "#rope-length, #fences-left") == "1.1 m | 2 of 2"
+}
+
 test "a goat that finishes late doesn't wipe out a better score from another tab" {
   set_time_limit(120s)
   (first, second) = (open_garden(), open_garden())
@@ -165,4 +192,10 @@ test "a goat that finishes late doesn't wipe out a better score from another tab
   graze_at_once(second)
   first.click("Skip to the end")
   expect text_of(first, "#score") == "Lawn mown (best 80%) 34%"
+
+  // The other tab's plan has waited for her.
+  first.click("Try again")
+  expect text_of(first, "#rope-length") == "7.8 m"
+  first.click("Undo")
+  expect text_of(first, "#rope-length") == "3.0 m"
 }

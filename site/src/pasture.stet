@@ -71,6 +71,15 @@ pub fn move_to(level: Level) {
   game.open(level)
 }
 
+// Another tab's edit waits while the goat is loose. It ends any drag or selection, since the
+// fence that's held may have gone.
+task follow_other_tabs {
+  run while @phase == :planning and game.is_behind
+
+  editor.let_go()
+  game.catch_up()
+}
+
 task graze {
   run while @phase == :grazing
 
