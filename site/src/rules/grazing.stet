@@ -1,5 +1,5 @@
 // The goat partway through her tour.
-import ./geometry { Point, distance, is_clear }
+import ./geometry { Point, distance, is_clear, squared_distance }
 import ./lawn { Lawn }
 import ./tether { is_laid }
 import ./tour { Stride, can_swing, tour_of }
@@ -56,6 +56,12 @@ pub fn Grazing.walk(edit self, millimeters: Int) {
 fn Grazing.step(edit self, most: Int) -> Int {
   // She never steps through a fence or a post.
   claim @rope.end == old @rope.end or is_clear(old @rope.end, @rope.end, @lawn.tether.fences)
+
+  // What she eats is within 56 cm of where she stands, and on her side of every fence.
+  claim every plant in @lawn.eaten[old @lawn.eaten.size..] {
+    squared_distance(@rope.end, plant.at) <= 560 * 560
+      and is_clear(@rope.end, plant.at, @lawn.tether.fences)
+  }
 
   stride = @strides_left.last() else return 0
   length = distance(stride.path.from, stride.path.to)
