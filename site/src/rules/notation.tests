@@ -1,7 +1,14 @@
+import ./sketches { Sketch }
+
 test "a plan reads back as it was written" {
   for level in levels.all {
     expect parse(write(level.gardeners_plan), level) == level.gardeners_plan
   }
+}
+
+test "so does any plan that a player could make" (seed: u64) {
+  sketch = Sketch(seed)
+  expect parse(write(sketch.plan), sketch.level) == sketch.plan
 }
 
 test "text that's damaged, or that breaks the level's limits, is refused" {
