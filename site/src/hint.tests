@@ -1,5 +1,6 @@
-import test_tabs { css }
-import ./hands { open_garden, shows_stake }
+import random
+import test_tabs { BoundingBox, BrowserTab, css, wait }
+import ./hands { drag, open_garden, shows_stake }
 
 with test_tabs
 
@@ -12,4 +13,73 @@ test "the message about the gardener's plan leaves the stake in sight" {
   expect shows_stake(tab, 500, 250)
   expect tab.bounding_boxes(css(".board, nav, aside")).filter(box => box.overlaps(message)) == []
   expect 0.0 <= message.y and message.y + message.height <= 800.0
+}
+
+table Cause    | says: Str {
+  peek         | "This is the gardener's plan. Undo brings yours back."
+  link         | "This plan came from a link. Undo brings yours back."
+  chewed_link  | "The goat seems to have chewed that link."
+  copied_link  | "Copied a link to this plan."
+  refused_edit | "You've used all of your fences. Move one, or remove one first."
+  full_storage | "Your changes couldn't be saved on this device."
+}
+
+// The garden has no fences left before any of these, and after it.
+fn Cause.bring_about(self, tab: BrowserTab) {
+  match self {
+    :peek => tab.click("Show the gardener's plan")
+    :link => tab.visit("/#cottage:2200-500-500-0-1000-1000-1000-1000-0-1000-1000")
+    :chewed_link => tab.visit("/#cottage:2200")
+    :copied_link => tab.click("Copy a link to this plan")
+    :refused_edit => drag(tab, (8000, 7000), (9000, 7000))
+    :full_storage => {
+      tab.set_storage_full(true)
+      tab.click("Shorter rope")
+    }
+  }
+}
+
+const in_use = ".board, nav, nav button, aside, aside button, aside input"
+
+// A click may scroll its button into sight, so these are measured from the top of the page.
+fn layout(tab: BrowserTab) -> List<BoundingBox> {
+  top = tab.bounding_box(css("html")).y
+  tab.bounding_boxes(css(in_use)).map(box => BoundingBox { ..box, y: (box.y - top).round() })
+}
+
+fn expect_in_the_clear(tab: BrowserTab, message: Str, width: Int, height: Int) {
+  controls = tab.bounding_boxes(css(in_use))
+  for box in tab.bounding_boxes(css("*", text: message)) {
+    expect controls.filter(control => control.overlaps(box)) == []
+    expect 0.0 <= box.x and box.x + box.width <= F64(width)
+    expect 0.0 <= box.y and box.y + box.height <= F64(height)
+  }
+}
+
+test "messages in any order can be read, cover nothing, and move nothing as they come and go" {
+  set_time_limit(120s)
+  width = each(1280, 390)
+  var rng = random.new(u64(each(0..3))), causes = Cause.all
+  rng.shuffle(edit causes)
+  tab = open_garden()
+  tab.resize(width, 800)
+  tab.set_frame_rate(1)
+  drag(tab, (1000, 7000), (3000, 7000))
+  before = layout(tab)
+
+  for cause in causes {
+    cause.bring_about(tab)
+    expect tab.is_visible(cause.says)
+    for showing in Cause.all.filter(other => tab.is_visible(other.says)) {
+      expect_in_the_clear(tab, showing.says, width, 800)
+    }
+
+    expect layout(tab) == before
+  }
+
+  tab.set_storage_full(false)
+  tab.click("Shorter rope")
+  wait(6s)
+  expect Cause.all.filter(cause => tab.is_visible(cause.says)) == []
+  expect layout(tab) == before
 }
