@@ -51,17 +51,18 @@ aside p { margin: 0 }
 .caption { display: flex; justify-content: space-between; align-items: baseline }
 .caption b { font-variant-numeric: tabular-nums }
 
-/* In their usual corner, toasts would cover the main button. */
-.toasts { --toasts-inset: 1rem auto auto 1rem }
-
 @media (max-height: 680px) {
   aside { gap: 0.8rem; padding-block: 0.8rem }
 }
 
 @media (max-width: 760px), (orientation: portrait) {
-  main { grid-template: "title" "garden" "panel" / minmax(0, 1fr); gap: 0.6rem; padding: 0.6rem }
+  main { display: block; padding: 0.6rem }
+  main > header { margin-bottom: 0.6rem }
   main > header p { display: none }
   h1 { font-size: 1.5rem }
+
+  /* This lets a message follow the window down to the toolbar. */
+  .garden { display: contents }
 
   /* The controls come first, so that they're on the screen along with the garden. */
   aside { gap: 0.7rem; padding: 0.7rem 0.9rem }

@@ -1,4 +1,3 @@
-import widgets/toasts { ToastList }
 import widgets/tooltips { Tooltips }
 import ./board { Board }
 import ./chooser { Chooser }
@@ -18,6 +17,5 @@ view Page() {
     <Panel/>
     if commands.shows_help { <Help on.close={commands.close_help()}/> }
     <Tooltips/>
-    <ToastList/>
   </main>
 }

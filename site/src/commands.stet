@@ -1,8 +1,8 @@
 // What the toolbar and the keyboard's shortcuts do.
 import widgets/shortcuts
-import widgets/toasts
 import ./editor
 import ./game
+import ./messages
 import ./pasture
 import ./rules/plan { rope_step }
 import ./sharing
@@ -66,7 +66,7 @@ pub fn run(command: Command) {
 
 fn peek() {
   editor.propose(game.level.gardeners_plan)
-  toasts.show("This is the gardener's plan. Undo brings yours back.")
+  messages.show("This is the gardener's plan. Undo brings yours back.")
 }
 
 pub fn close_help() { @shows_help = false }

@@ -1,6 +1,7 @@
 // The player's edits to the plan. Any other edit ends a drag that's under way, so that letting go
 // can't bring back an older plan.
 import ./game
+import ./messages
 import ./rules/geometry { Point }
 import ./rules/gesture { Gesture, Grip, grip_at, nearest_peg, on_lawn }
 import ./rules/plan { Objection, Plan, RopeLength }
@@ -22,6 +23,9 @@ pub fn press(point: Point, leeway: F64) {
   @held = Gesture(game.plan, point, leeway, selected: @selected)
   @objection = none
   @is_adjusting_rope = false
+
+  // A message would be in the way of any objection to this edit.
+  messages.dismiss()
 }
 
 pub fn move_to(point: Point, leeway: F64) {

@@ -1,7 +1,36 @@
-.hint { min-height: 1.5em; margin: 0.8rem 0 0; color: var(--muted-foreground); text-align: center }
+/* There's room for the hint and a notice, so that nothing jumps. */
+.lines { display: grid; align-content: center; min-height: 3rem; margin-top: 0.5rem; text-align: center }
+
+/* Only a window that's too short to show these lines has to have them over something else. */
+.lines:has(.message, .notices) {
+  position: sticky;
+  inset-block: 0;
+  z-index: 1;
+  border-radius: 12px;
+  background: color-mix(in srgb, var(--leaf) 12%, var(--paper));
+}
+
+.hint { margin: 0; color: var(--muted-foreground) }
+.message { color: var(--leaf); font-weight: 600 }
 .objection { color: var(--tulip); font-weight: 600 }
 
-/* There's room for two lines, so that the controls below don't jump. */
+.notices { color: var(--tulip) }
+
+.notices :global(button) {
+  height: auto;
+  min-height: 0;
+  padding: 0;
+  border: 0;
+  background: none;
+  font: inherit;
+  text-decoration: underline;
+}
+
+@media (orientation: portrait) {
+  .lines { margin-bottom: 0.5rem }
+}
+
+/* Here the hint may take two lines, and the notice a third. */
 @media (max-width: 760px) {
-  .hint { min-height: 2.5em; margin-top: 0.5rem; font-size: 0.85rem; line-height: 1.25 }
+  .lines { margin-block: 0.25rem; font-size: 0.85rem; line-height: 0.95rem }
 }

@@ -1,12 +1,25 @@
-// The line under the garden, which says what a drag would do or why it didn't.
+// The lines under the garden, which say what a drag would do or why it didn't. Every message goes
+// here too, where there's room kept for it.
+import notices { Notices }
 import ./editor
+import ./messages
 import ./pasture
 import ./staging
 
 pub view Hint() {
-  <p class="hint" class.objection={editor.objection is not none} role="status">
-    if pasture.phase == :planning { {editor.objection?.message else @advice} }
-  </p>
+  <div class="lines">
+    <p class="hint" role="status">
+      if messages.current is some(message) {
+        <b class="message" class.objection={message.is_error}>{message.text}</b>
+      } else if pasture.phase == :planning {
+        <span class.objection={editor.objection is not none}>
+          {editor.objection?.message else @advice}
+        </span>
+      }
+    </p>
+    <Notices class="notices"/>
+    <Notices status class="notices"/>
+  </div>
 
   // This is the tape's label, for someone who can't see the picture.
   <p id="measure" class="sr-only" role="status">

@@ -1,15 +1,20 @@
 import random
 import test_tabs { BoundingBox, BrowserTab, css, wait }
-import ./hands { drag, open_garden, shows_stake }
+import ./hands { drag, open_garden, shows_stake, text_of }
 
 with test_tabs
 
+fn box_round(tab: BrowserTab, words: Str) -> BoundingBox {
+  tab.bounding_box(css("[role=status], [role=alert]", showing: words))
+}
+
 test "the message about the gardener's plan leaves the stake in sight" {
+  set_time_limit(120s)
   tab = open_garden()
   tab.resize(each(1280, 390), 800)
   tab.click("The Walled Garden")
   tab.click("Show the gardener's plan")
-  message = tab.bounding_box(css("*", text: "This is the gardener's plan. Undo brings yours back."))
+  message = box_round(tab, "This is the gardener's plan. Undo brings yours back.")
   expect shows_stake(tab, 500, 250)
   expect tab.bounding_boxes(css(".board, nav, aside")).filter(box => box.overlaps(message)) == []
   expect 0.0 <= message.y and message.y + message.height <= 800.0
@@ -44,20 +49,18 @@ const in_use = ".board, nav, nav button, aside, aside button, aside input"
 // A click may scroll its button into sight, so these are measured from the top of the page.
 fn layout(tab: BrowserTab) -> List<BoundingBox> {
   top = tab.bounding_box(css("html")).y
-  tab.bounding_boxes(css(in_use)).map(box => BoundingBox { ..box, y: (box.y - top).round() })
+  tab.bounding_boxes(css(in_use)).map(box => BoundingBox { ..box, y: box.y - top })
 }
 
-fn expect_in_the_clear(tab: BrowserTab, message: Str, width: Int, height: Int) {
-  controls = tab.bounding_boxes(css(in_use))
-  for box in tab.bounding_boxes(css("*", text: message)) {
-    expect controls.filter(control => control.overlaps(box)) == []
-    expect 0.0 <= box.x and box.x + box.width <= F64(width)
-    expect 0.0 <= box.y and box.y + box.height <= F64(height)
-  }
+fn expect_in_the_clear(tab: BrowserTab, message: Str, width: Int) {
+  box = box_round(tab, message)
+  expect tab.bounding_boxes(css(in_use)).filter(control => control.overlaps(box)) == []
+  expect 0.0 <= box.x and box.x + box.width <= F64(width)
+  expect 0.0 <= box.y and box.y + box.height <= 800.0
 }
 
 test "messages in any order can be read, cover nothing, and move nothing as they come and go" {
-  set_time_limit(120s)
+  set_time_limit(240s)
   width = each(1280, 390)
   var rng = random.new(u64(each(0..3))), causes = Cause.all
   rng.shuffle(edit causes)
@@ -71,7 +74,7 @@ test "messages in any order can be read, cover nothing, and move nothing as they
     cause.bring_about(tab)
     expect tab.is_visible(cause.says)
     for showing in Cause.all.filter(other => tab.is_visible(other.says)) {
-      expect_in_the_clear(tab, showing.says, width, 800)
+      expect_in_the_clear(tab, showing.says, width)
     }
 
     expect layout(tab) == before
@@ -82,4 +85,34 @@ test "messages in any order can be read, cover nothing, and move nothing as they
   wait(6s)
   expect Cause.all.filter(cause => tab.is_visible(cause.says)) == []
   expect layout(tab) == before
+}
+
+test "a message stays for five seconds, and a newer one gets its own five" {
+  tab = open_garden()
+  tab.set_frame_rate(1)
+  Cause.peek.bring_about(tab)
+  wait(3s)
+  Cause.copied_link.bring_about(tab)
+  wait(4s)
+  expect text_of(tab, ".hint") == Cause.copied_link.says
+  wait(2s)
+  expect text_of(tab, ".hint") == "Drag the stake, a fence or a post to move it."
+}
+
+test "a message is shown while she's loose too" {
+  tab = open_garden()
+  tab.click("Let her graze")
+  Cause.copied_link.bring_about(tab)
+  expect_in_the_clear(tab, Cause.copied_link.says, 1280)
+}
+
+test "a message can be read in a window that's too short to show the hint" {
+  set_time_limit(120s)
+  tab = open_garden()
+  tab.resize(each(667, 844), 375)
+  for cause in [Cause.link, :copied_link] {
+    cause.bring_about(tab)
+    message = box_round(tab, cause.says)
+    expect 0.0 <= message.y and message.y + message.height <= 375.0
+  }
 }

@@ -1,9 +1,9 @@
 // Links to a plan, which end in something like #cottage:4000-2750-4000.
 import browser
 import router
-import widgets/toasts
 import ./editor
 import ./game
+import ./messages
 import ./pasture
 import ./rules/levels
 import ./rules/notation
@@ -13,9 +13,9 @@ pub action copy_link() {
 
   page = window.location.origin + window.location.pathname
   if await Clipboard.write("{page}#{game.level.id}:{notation.write(game.plan)}") {
-    toasts.show("Copied a link to this plan.", kind: :success)
+    messages.show("Copied a link to this plan.")
   } else {
-    toasts.show("This browser wouldn't copy the link.", kind: :error)
+    messages.show("This browser wouldn't copy the link.", is_error: true)
   }
 }
 
@@ -27,9 +27,9 @@ task follow_link {
   if levels.find(id) is some(level) and notation.parse(text else "", level) is some(plan) {
     pasture.move_to(level)
     editor.propose(plan)
-    toasts.show("This plan came from a link. Undo brings yours back.")
+    messages.show("This plan came from a link. Undo brings yours back.")
   } else {
-    toasts.show("The goat seems to have chewed that link.", kind: :error)
+    messages.show("The goat seems to have chewed that link.", is_error: true)
   }
 
   // Otherwise a reload would put the link's plan over whatever has been made of it since.
