@@ -1,5 +1,6 @@
 // A plan as text, to save or to put in a link: the rope's length, and then the x and y of the stake
 // and of each post.
+import ./entry { Entry }
 import ./geometry { Coordinate, Point, line }
 import ./levels { Level }
 import ./plan { Plan, RopeLength, keeps_limits }
@@ -28,4 +29,22 @@ pub fn parse(text: Str, level: Level) -> Plan? {
   }
 
   if level.objection_to(plan) is none { plan } else { none }
+}
+
+// Only a saved plan can have this before it, and never a link's. Plans that were saved before there
+// was borrowing lack it, so they're the player's own.
+const borrowed_mark = "borrowed:"
+
+pub fn write_entry(entry: Entry) -> Text {
+  if entry.is_borrowed { borrowed_mark + write(entry.plan) } else { write(entry.plan) }
+}
+
+// Text that's damaged gives the level's opening plan.
+pub fn parse_entry(text: Str, level: Level) -> Entry {
+  claim result == Entry { plan: level.opening_plan }
+    or keeps_limits(result.plan, level.garden, level.fence_allowance)
+
+  unmarked = text.strip_prefix(borrowed_mark)
+  plan = parse(unmarked else text, level) else return Entry { plan: level.opening_plan }
+  Entry { plan, is_borrowed: unmarked is not none }
 }
