@@ -56,7 +56,7 @@ pub fn run(command: Command) {
     :cancel => editor.let_go()
     :undo => editor.undo()
     :redo => editor.redo()
-    :start_over => editor.propose(game.level.opening_plan)
+    :start_over => editor.start_over()
     :peek => peek()
     :share => sharing.copy_link()
     :mute => sound.toggle()
@@ -65,7 +65,7 @@ pub fn run(command: Command) {
 }
 
 fn peek() {
-  editor.propose(game.level.gardeners_plan)
+  editor.borrow(game.level.gardeners_plan)
   messages.show("This is the gardener's plan. Undo brings yours back.")
 }
 

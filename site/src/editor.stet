@@ -70,10 +70,20 @@ pub fn let_go() {
   @is_adjusting_rope = false
 }
 
-pub fn propose(next: Plan) {
+fn propose(next: Plan) {
   let_go()
   @objection = game.level.objection_to(next)
   if @objection is none { game.adopt(next) }
+}
+
+pub fn borrow(other: Plan) {
+  let_go()
+  game.borrow(other)
+}
+
+pub fn start_over() {
+  let_go()
+  game.start_over()
 }
 
 pub fn set_rope(length: Int) {

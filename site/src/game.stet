@@ -2,6 +2,7 @@
 import json { Json }
 import storage
 import ./rules/drafts { Drafts }
+import ./rules/entry { Entry }
 import ./rules/levels { Level }
 import ./rules/notation
 import ./rules/plan { Plan }
@@ -26,19 +27,21 @@ pub var level = levels.find(@last_visited.value) else levels.all[0]
 pub live history = @saved_drafts.value.value.get(@level.id)
   else Drafts(@older_plans.value.value.get(@level.id) else notation.write(@level.opening_plan))
 
-live saved_plan = notation.parse(@history.current, @level) else @level.opening_plan
+live saved_entry = notation.parse_entry(@history.current, @level)
 
 // This is the saved plan, unless another tab has changed that and this one has yet to catch up.
-pub var plan = @saved_plan
-pub live is_behind = @plan != @saved_plan
+var entry = @saved_entry
+pub live plan = @entry.plan
+pub live is_borrowed = @entry.is_borrowed
+pub live is_behind = @entry != @saved_entry
 
-// This covers Undo and a change of garden, which don't go through `adopt`.
+// This covers Undo and a change of garden, which don't go through `vet`.
 tested claim @level.objection_to(@plan) is none
 
 // The most of each lawn that has been mown with no tulip lost.
 pub live bests = @best_percents.value.value
 
-pub fn catch_up() { @plan = @saved_plan }
+pub fn catch_up() { @entry = @saved_entry }
 
 pub fn open(next: Level) {
   if next.id == @level.id { return }
@@ -48,13 +51,32 @@ pub fn open(next: Level) {
 }
 
 // An edit that `amends` the last one is undone along with it.
-pub fn adopt(next: Plan, amends: Bool = false) {
-  if @level.objection_to(next) is not none { panic("the editor let a bad plan through") }
-  if next == @plan { return }
-  (shown, text) = (notation.write(@plan), notation.write(next))
+pub fn adopt(next: Plan, amends: Bool = false) { enter(@entry.edited_to(next), amends) }
+
+pub fn start_over() { enter(Entry { plan: @level.opening_plan }, false) }
+
+fn enter(next: Entry, amends: Bool) {
+  vet(next.plan)
+  if next == @entry { return }
+  (shown, text) = (notation.write_entry(@entry), notation.write_entry(next))
 
   // If the last edit was another tab's, its plan stays a step to undo.
   revise((edit it) => it.adopt(text, amends and it.current == shown))
+}
+
+// What the garden already has is the saved plan, which a tab where the goat was loose may not show.
+pub fn borrow(other: Plan) {
+  vet(other)
+  here = copy @level
+  revise((edit it) => {
+    saved = notation.parse_entry(it.current, here)
+    next = saved.replaced_by(other)
+    if next != saved { it.adopt(notation.write_entry(next), false) }
+  })
+}
+
+fn vet(next: Plan) {
+  if @level.objection_to(next) is not none { panic("the editor let a bad plan through") }
 }
 
 pub fn step_back() { revise((edit it) => it.undo()) }

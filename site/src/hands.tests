@@ -57,6 +57,8 @@ pub fn shows_post(tab: BrowserTab, x: Int, y: Int) -> Bool {
 
 pub fn text_of(tab: BrowserTab, selector: Str) -> Text { tab.texts(css(selector)).join(" | ") }
 
+pub fn is_borrowed(tab: BrowserTab) -> Bool { tab.is_visible("Borrowed plan: no score is kept.") }
+
 pub fn graze_at_once(tab: BrowserTab) {
   tab.click("Let her graze")
   tab.click("Skip to the end")

@@ -5,6 +5,9 @@
 
 .stock { display: flex; justify-content: space-between; align-items: center }
 
+/* This keeps its room while it's empty, so that the controls don't jump. */
+#borrowed { min-height: 1lh; margin: 0.25rem 0.8rem -0.6rem; font-size: 0.85rem; font-weight: 600 }
+
 .warning-light {
   --tone: var(--leaf);
   display: grid;

@@ -8,7 +8,12 @@ import ./survey
 import ./words { in_meters }
 
 pub view Planner() {
-  <Warning/>
+  <div>
+    <Warning/>
+    <p id="borrowed" role="status">
+      if game.is_borrowed { "Borrowed plan: no score is kept." }
+    </p>
+  </div>
   <RopeControl/>
   <FenceStock/>
 }
