@@ -6,6 +6,7 @@ import ./rules/entry { Entry }
 import ./rules/levels { Level }
 import ./rules/notation
 import ./rules/plan { Plan }
+import ./rules/report { Report }
 
 type SavedDrafts = distinct Map<Text, Drafts>
 type SavedPlans = distinct Map<Text, Text>
@@ -38,7 +39,7 @@ pub live is_behind = @entry != @saved_entry
 // This covers Undo and a change of garden, which don't go through `vet`.
 tested claim @level.objection_to(@plan) is none
 
-// The most of each lawn that has been mown with no tulip lost.
+// The most of each lawn that has been mown with no tulip lost, on a plan of the player's own.
 pub live bests = @best_percents.value.value
 
 pub fn catch_up() { @entry = @saved_entry }
@@ -90,7 +91,9 @@ fn revise(change: pure fn(edit Drafts)) {
   catch_up()
 }
 
-pub fn record_score(percent: Int) {
+// The entry is still the one that she was let loose on, since nothing changes it while she's out.
+pub fn record_score(report: Report) {
+  percent = @entry.score(report) else return
   id = copy @level.id
   @best_percents.change(it => it.value[id] = max(percent, it.value.get(id) else 0))
 }

@@ -35,7 +35,7 @@ test "Undo brings back a plan that the gardener's replaced, even after the next 
   tab.click("Show the gardener's plan")
   graze_at_once(tab)
   tab.click("Next garden")
-  tab.click("The Cottage Lawn, gold")
+  tab.click("The Cottage Lawn")
   expect tab.is_enabled("Undo")
   tab.click("Undo")
   expect text_of(tab, "#rope-length, #fences-left") == "1.1 m | 1 of 2"
@@ -189,13 +189,14 @@ test "a goat that finishes late doesn't wipe out a better score from another tab
   first.type("Rope", "3000")
   first.click("Let her graze")
   second.click("Show the gardener's plan")
+  click_at(second, 1750, 7750)
   graze_at_once(second)
   first.click("Skip to the end")
-  expect text_of(first, "#score") == "Lawn mown (best 80%) 34%"
+  expect text_of(first, "#score") == "Lawn mown (best 77%) 34%"
 
   // The other tab's plan has waited for her.
   first.click("Try again")
   expect text_of(first, "#rope-length") == "7.8 m"
-  first.click("Undo")
+  for _ in 0..2 { first.click("Undo") }
   expect text_of(first, "#rope-length") == "3.0 m"
 }

@@ -62,7 +62,7 @@ fn skip_to_end() {
 }
 
 fn keep_score() {
-  if @phase == :done and @tally.losses.is_empty() { game.record_score(@tally.percent_mown()) }
+  if @phase == :done { game.record_score(@tally) }
 }
 
 pub fn move_to(level: Level) {

@@ -65,6 +65,10 @@ test "the verdict gives the rosette that's won, and what the next would take" {
   tab = open_garden()
   tab.click("Show the gardener's plan")
 
+  // Moving the stake and moving it back makes the plan the player's own.
+  click_at(tab, 1000, 7000)
+  click_at(tab, 2000, 7750)
+
   // These mow 61.6%, 63.0%, 69.9%, 71.5% and 78.3%, where the targets are 62%, 70% and 77%.
   cases: List<(Text, Text, Text)> = [
     ("6600", "", "Still rather shaggy Another 1% would win bronze."),

@@ -9,10 +9,10 @@ pub view Verdict() {
 
   <div class="verdict" role="status">
     if pasture.phase == :done {
-      if tally.rosette(game.level.targets) is some(rosette) {
+      if not game.is_borrowed and tally.rosette(game.level.targets) is some(rosette) {
         <span class="prize"><Ribbon rosette={rosette}/></span>
       }
-      (headline, remark) = judgment(tally, game.level.targets)
+      (headline, remark) = judgment(tally, game.level.targets, game.is_borrowed)
       <div><h3>{headline}</h3><p>{remark}</p></div>
     } else {
       <div><h3>"Munch, munch…"</h3><p>"She won't stop while there's anything in reach."</p></div>
@@ -20,9 +20,14 @@ pub view Verdict() {
   </div>
 }
 
-fn judgment(tally: Report, targets: Targets) -> (Text, Text) {
+fn judgment(tally: Report, targets: Targets, is_borrowed: Bool) -> (Text, Text) {
   if tally.tulips_lost() > 0 {
     return ("Oh no, the tulips!", "There's no rosette unless she leaves every one standing.")
+  }
+
+  if is_borrowed {
+    prize = tally.rosette(targets)?.name else "no rosette"
+    return ("A borrowed plan", "It would win {prize}. Move the stake or a fence to make it yours.")
   }
 
   headline = tally.rosette(targets).map(won => "{won.title} rosette!") else "Still rather shaggy"
