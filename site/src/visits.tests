@@ -1,13 +1,16 @@
-// Random visits in two tabs, compared with a list of every plan that each garden has had.
+// Random visits in two tabs, compared with a list of every plan that each garden has had, and
+// whose it was.
 import random { Rng }
 import test_tabs { BrowserTab, css }
-import ./hands { open_garden, text_of }
+import ./hands { click_at, graze_at_once, is_borrowed, open_garden, text_of }
 import ./rules/levels { Level }
 
 with test_tabs
 
-type Trail { plans: List<Text>, at: Int = 0 }
-type Move = link | peek | start_over | lengthen | undo | redo | change_garden | reload
+type Step { plan: Text, is_borrowed: Bool = false }
+type Trail { steps: List<Step>, at: Int = 0, best: Int? = none }
+type Edit = link | same_link | peek | start_over | lengthen | move_stake
+type Move = change(Edit) | graze | undo | redo | change_garden | reload
 
 const gardens = [levels.all[0], levels.all[1]]
 
@@ -15,50 +18,84 @@ fn plan_on(tab: BrowserTab) -> Text {
   "{text_of(tab, "#rope-length")}. {tab.name_of(css(".board"))}"
 }
 
+fn step_on(tab: BrowserTab) -> Step { Step { plan: plan_on(tab), is_borrowed: is_borrowed(tab) } }
+
+// A garden's button has its rosette in its name too.
+fn open(tab: BrowserTab, garden: Int) { tab.click(css("nav button:nth-child({garden + 1})")) }
+
 fn garden_on(tab: BrowserTab) -> Int {
   title = text_of(tab, "h2")
   gardens.find_where(garden => garden.title == title) else panic("it's in another garden")
 }
 
-fn Trail.add(edit self, plan: Str) {
-  if plan == @plans[@at] { return }
-  @plans.truncate(@at + 1)
-  @plans.push(plan)
+fn Trail.add(edit self, plan: Str, made_by: Edit) {
+  before = copy @steps[@at]
+  step = Step {
+    plan,
+    is_borrowed: match made_by {
+      :start_over => false
+      _ if plan == before.plan => before.is_borrowed
+      :link | :same_link | :peek => true
+      :lengthen => before.is_borrowed
+      :move_stake => false
+    },
+  }
+
+  if step == before { return }
+  @steps.truncate(@at + 1)
+  @steps.push(step)
   @at += 1
 }
 
+fn Trail.graze(edit self, tab: BrowserTab) {
+  graze_at_once(tab)
+  percent = text_of(tab, "#score b").replace("%", "").to_int() else panic("there's no percentage")
+  if not @steps[@at].is_borrowed and text_of(tab, "#lost b") == "None" {
+    @best = max(percent, @best else 0)
+  }
+
+  tab.click("Try again")
+}
+
 fn Trail.expect_on(self, tab: BrowserTab) {
-  expect plan_on(tab) == @plans[@at]
+  expect step_on(tab) == @steps[@at]
+  expect text_of(tab, "#score small") == (@best.map(best => "(best {best}%)") else "")
   expect tab.is_enabled("Undo") == (@at > 0)
-  expect tab.is_enabled("Redo") == (@at < @plans.size - 1)
+  expect tab.is_enabled("Redo") == (@at < @steps.size - 1)
 }
 
 // Every move comes up twice, in any order.
 fn shuffled_moves(edit rng: Rng) -> List<Move> {
-  var moves = Move.all.flat_map(move => [move, move])
+  once = Edit.all.map(it => Move.change(it)) + [:graze, :undo, :redo, :change_garden, :reload]
+  var moves = once.flat_map(move => [move, move])
   rng.shuffle(edit moves)
   moves
 }
 
-fn make_edit(tab: BrowserTab, move: Move, garden: Level, edit rng: Rng) {
-  match move {
+fn make_edit(tab: BrowserTab, change: Edit, garden: Level, edit rng: Rng) {
+  match change {
     :link => tab.visit("/#{garden.id}:{500 + 100 * rng.below(100)}-500-500")
+    :same_link => {
+      tab.click("Copy a link to this plan")
+      tab.visit("/#{(tab.copied() else "").cut('#').1 else panic("no link was copied")}")
+    }
+    :move_stake => click_at(tab, 500 + 1000 * rng.below(4), 5000)
     :peek => tab.click("Show the gardener's plan")
     :start_over => tab.click("Start this garden over")
 
     // Escape ends the run of changes to the rope, so that each is a step. The first press may only
     // close a tooltip.
-    else => for key in ["]", "escape", "escape"] { tab.press(key) }
+    :lengthen => for key in ["]", "escape", "escape"] { tab.press(key) }
   }
 }
 
-test "both tabs show a garden's latest plan, and Undo leads back to every one before it" {
+test "both tabs show a garden's latest plan, only one's own scores, and Undo leads back to each" {
   set_time_limit(240s)
   var rng = random.new(u64(each(0..3))), trails = List<Trail>()
   tabs = [open_garden(), open_garden()]
-  for garden in gardens {
-    tabs[0].click(garden.title)
-    trails.push(Trail { plans: [plan_on(tabs[0])] })
+  for i in 0..gardens.size {
+    open(tabs[0], i)
+    trails.push(Trail { steps: [Step { plan: plan_on(tabs[0]) }] })
   }
 
   for move in shuffled_moves(edit rng) {
@@ -67,19 +104,20 @@ test "both tabs show a garden's latest plan, and Undo leads back to every one be
     here = garden_on(tab)
     edit trail = trails[here]
     match move {
-      :change_garden => tab.click(gardens[1 - here].title)
+      :change_garden => open(tab, 1 - here)
       :reload => tab.reload()
+      :graze => trail.graze(tab)
       :undo => {
         tab.press("ctrl+z")
         trail.at = max(trail.at - 1, 0)
       }
       :redo => {
         tab.press("ctrl+shift+z")
-        trail.at = min(trail.at + 1, trail.plans.size - 1)
+        trail.at = min(trail.at + 1, trail.steps.size - 1)
       }
-      else => {
-        make_edit(tab, move, gardens[here], edit rng)
-        trail.add(plan_on(tab))
+      :change(change) => {
+        make_edit(tab, change, gardens[here], edit rng)
+        trail.add(plan_on(tab), change)
       }
     }
 
@@ -87,9 +125,9 @@ test "both tabs show a garden's latest plan, and Undo leads back to every one be
   }
 
   for i, trail in trails {
-    tabs[0].click(gardens[i].title)
-    for plan in reverse trail.plans[..=trail.at] {
-      expect plan_on(tabs[0]) == plan
+    open(tabs[0], i)
+    for step in reverse trail.steps[..=trail.at] {
+      expect step_on(tabs[0]) == step
       tabs[0].press("ctrl+z")
     }
   }
