@@ -6,8 +6,12 @@ import ./levels { Level }
 import ./plan { Plan, RopeLength, keeps_limits }
 
 pub fn write(plan: Plan) -> Text {
+  claim result.size > 0 and result[0].is_digit()
+
   var text = "{plan.rope}-{plan.stake.x}-{plan.stake.y}"
   for fence in plan.fences {
+    invariant text.size > 0 and text[0].is_digit()
+
     text.add("-{fence.from.x}-{fence.from.y}-{fence.to.x}-{fence.to.y}")
   }
 
@@ -47,4 +51,10 @@ pub fn parse_entry(text: Str, level: Level) -> Entry {
   unmarked = text.strip_prefix(borrowed_mark)
   plan = parse(unmarked else text, level) else return Entry { plan: level.opening_plan }
   Entry { plan, is_borrowed: unmarked is not none }
+}
+
+// Saving can't turn a borrowed plan into the player's own, or the other way round.
+pub proof fn the_mark_reads_back(saved: Entry, level: Level) {
+  spec back = parse_entry(write_entry(saved), level)
+  claim back.is_borrowed == saved.is_borrowed or back == Entry { plan: level.opening_plan }
 }
