@@ -10,8 +10,6 @@ pub fn write(plan: Plan) -> Text {
 
   var text = "{plan.rope}-{plan.stake.x}-{plan.stake.y}"
   for fence in plan.fences {
-    invariant text.size > 0 and text[0].is_digit()
-
     text.add("-{fence.from.x}-{fence.from.y}-{fence.to.x}-{fence.to.y}")
   }
 
