@@ -100,3 +100,15 @@ test "a link is compared with the garden's latest plan, and not with the one tha
   first.visit("/#cottage:{link}")
   for tab in [first, second] { expect is_borrowed(tab) == is_lent }
 }
+
+test "Undo is promised only when the plan that arrives isn't the one that's there" {
+  set_time_limit(120s)
+  tab = open_gardeners_plan()
+  expect text_of(tab, ".hint") == "This is the gardener's plan. Undo brings yours back."
+  tab.click("Show the gardener's plan")
+  expect text_of(tab, ".hint") == "You already have this plan."
+  tab.visit("/#cottage:2200-500-500")
+  expect text_of(tab, ".hint") == "This plan came from a link. Undo brings yours back."
+  tab.visit("/#cottage:2200-500-500")
+  expect text_of(tab, ".hint") == "You already have this plan."
+}

@@ -2,7 +2,6 @@
 import widgets/shortcuts
 import ./editor
 import ./game
-import ./messages
 import ./pasture
 import ./rules/plan { rope_step }
 import ./sharing
@@ -64,9 +63,6 @@ pub fn run(command: Command) {
   }
 }
 
-fn peek() {
-  editor.borrow(game.level.gardeners_plan)
-  messages.show("This is the gardener's plan. Undo brings yours back.")
-}
+fn peek() { editor.borrow(game.level.gardeners_plan, "This is the gardener's plan.") }
 
 pub fn close_help() { @shows_help = false }

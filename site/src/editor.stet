@@ -76,9 +76,11 @@ fn propose(next: Plan) {
   if @objection is none { game.adopt(next) }
 }
 
-pub fn borrow(other: Plan) {
+// `source` is a sentence that says where the plan came from.
+pub fn borrow(other: Plan, source: Str) {
   let_go()
-  game.borrow(other)
+  is_new = game.borrow(other)
+  messages.show(if is_new { "{source} Undo brings yours back." } else { "You already have this plan." })
 }
 
 pub fn start_over() {

@@ -66,13 +66,15 @@ fn enter(next: Entry, amends: Bool) {
 }
 
 // What the garden already has is the saved plan, which a tab where the goat was loose may not show.
-pub fn borrow(other: Plan) {
+// Returns false if that's this very plan, and so there's nothing to undo.
+pub fn borrow(other: Plan) -> Bool {
   vet(other)
   here = copy @level
   revise((edit it) => {
     saved = notation.parse_entry(it.current, here)
     next = saved.replaced_by(other)
     if next != saved { it.adopt(notation.write_entry(next), false) }
+    next != saved
   })
 }
 
@@ -85,10 +87,11 @@ pub fn step_back() { revise((edit it) => it.undo()) }
 pub fn step_forward() { revise((edit it) => it.redo()) }
 
 // Every change to a plan goes through here.
-fn revise(change: pure fn(edit Drafts)) {
+fn revise<R: Owned>(change: pure fn(edit Drafts) -> R) -> R {
   (id, first) = (copy @level.id, copy @history)
-  @saved_drafts.change(it => change(edit it.value.get_or_insert(id, first)))
+  answer = @saved_drafts.change(it => change(edit it.value.get_or_insert(id, first)))
   catch_up()
+  answer
 }
 
 // The entry is still the one that she was let loose on, since nothing changes it while she's out.

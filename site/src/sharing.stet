@@ -26,8 +26,7 @@ task follow_link {
   (id, text) = router.fragment().cut(':')
   if levels.find(id) is some(level) and notation.parse(text else "", level) is some(plan) {
     pasture.move_to(level)
-    editor.borrow(plan)
-    messages.show("This plan came from a link. Undo brings yours back.")
+    editor.borrow(plan, "This plan came from a link.")
   } else {
     messages.show("The goat seems to have chewed that link.", is_error: true)
   }
