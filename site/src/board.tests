@@ -70,6 +70,16 @@ test "the shade grows warmer past each of four posts, and then stays as it is" {
   expect (warmth[5] - warmth[4]).abs() <= 4
 }
 
+// A brown has less blue in it than green.
+test "past two posts or more, the shade and the grass under it don't make a brown" {
+  tab = open_crook()
+  for (x, y) in [(5500, 2000), (5500, 1600), (7000, 3500), (6500, 5250)] {
+    (shade, grass) = (color_of(tab, "#shade", x, y), color_of(tab, "#ground", x, y))
+    blueness = (Int(shade.b) - shade.g) * shade.a + (Int(grass.b) - grass.g) * (255 - shade.a)
+    expect blueness > 0
+  }
+}
+
 test "the tufts out of her reach are still painted when she has finished" {
   tab = open_crook()
   row = List.filled_by(12, n => 8000 + 30 * n)

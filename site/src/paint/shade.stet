@@ -3,8 +3,9 @@ import browser
 import ../rules/fans { Fan }
 import ./brushes { Pen, polyline }
 
-// The color grows warmer with each post that the rope rounds.
-const hues = [56, 38, 18, 350, 310]
+// The color goes from yellow toward violet with each post that the rope rounds. These are hues and
+// lightnesses. They skip the reds, which look like soil when they're laid over grass.
+const tints = [(56, 70), (38, 70), (325, 74), (288, 70), (252, 65)]
 
 // Each band is this much rope.
 const band_width = 500.0
@@ -41,5 +42,6 @@ fn outer_edge(fan: Fan, band: Int) -> F64 { max(1.0 - F64(band) * band_width / f
 
 fn band_color(fan: Fan, band: Int) -> Text {
   opacity = (if fan.turns == 0 { 44 } else { 68 }) - band % 2 * 11
-  "hsl({hues[min(fan.turns, hues.size - 1)]} 100% 70% / {opacity}%)"
+  (hue, lightness) = tints[min(fan.turns, tints.size - 1)]
+  "hsl({hue} 100% {lightness}% / {opacity}%)"
 }
