@@ -32,6 +32,8 @@ main > header p { margin: 0.3rem 0 0; color: var(--muted-foreground) }
 h1 { margin: 0; color: var(--leaf); font-size: 2.1rem; line-height: 1.1 }
 h2 { margin: 0; font-family: var(--font-heading); font-size: 1.45rem }
 
+#name { display: none; font-family: var(--font-heading) }
+
 .garden { grid-area: garden }
 
 aside {
@@ -57,9 +59,13 @@ aside p { margin: 0 }
 
 @media (max-width: 760px), (orientation: portrait) {
   main { display: block; padding: 0.6rem }
-  main > header { margin-bottom: 0.6rem }
+  main > header { display: flex; flex-wrap: wrap; column-gap: 0.6rem; align-items: baseline; margin-bottom: 0.6rem }
   main > header p { display: none }
-  h1 { font-size: 1.5rem }
+  main > header nav { width: 100% }
+  h1 { margin-right: auto; font-size: 1.25rem }
+
+  /* The panel's heading is below the controls here, so the garden's name goes by the title too. */
+  #name { display: block }
 
   /* This lets a message follow the window down to the toolbar. */
   .garden { display: contents }

@@ -2,6 +2,7 @@ import widgets/tooltips { Tooltips }
 import ./board { Board }
 import ./chooser { Chooser }
 import ./commands
+import ./game
 import ./help { Help }
 import ./hint { Hint }
 import ./panel { Panel }
@@ -10,6 +11,7 @@ view Page() {
   <main on.keydown={commands.press(event)}>
     <header>
       <h1>"The Goat Mows Here"</h1>
+      <b id="name" aria-hidden="true">{game.level.title}</b>
       <p>"She eats all she can reach. Spare the tulips."</p>
       <Chooser/>
     </header>

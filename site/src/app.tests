@@ -1,5 +1,6 @@
-import test_tabs { BrowserTab, css, wait }
+import test_tabs { BrowserTab, css, role, wait }
 import ./hands { color_of, is_shaded, open_garden }
+import ./rules/levels
 
 with test_tabs
 
@@ -54,6 +55,20 @@ test "on a phone, the garden and the main button are on the screen together" {
   button = tab.bounding_box("Let her graze")
   expect button.y + button.height <= 800.0 and not tab.overflows_horizontally(css("html"))
   expect is_shaded(tab, 6300, 3400) and not is_shaded(tab, 6600, 3400)
+}
+
+test "on a phone, each garden's name is on the screen along with them" {
+  set_time_limit(120s)
+  tab = open_garden()
+  tab.resize(390, 800)
+  tab.set_frame_rate(1)
+  for title in levels.all.map(level => level.title) {
+    tab.click(role(:button, title))
+    (name, button) = (tab.bounding_box(css("#name")), tab.bounding_box("Let her graze"))
+    expect tab.texts(css("#name")) == [title] and tab.is_visible(css("#name"))
+    expect 0.0 <= name.y and name.x + name.width <= 390.0 and button.y + button.height <= 800.0
+    expect not name.overlaps(tab.bounding_box(css("h1")))
+  }
 }
 
 test "random use doesn't break the page" {
