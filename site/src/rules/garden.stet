@@ -38,6 +38,10 @@ pub fn Rectangle.holds(self, point: Point) -> Bool {
   @left <= point.x <= @right and @top <= point.y <= @bottom
 }
 
+pub fn Rectangle.nearest_to(self, point: Point) -> Point {
+  Point(max(@left, min(point.x, @right)), max(@top, min(point.y, @bottom)))
+}
+
 pub fn Rectangle.without_edges(self) -> Rectangle {
   Rectangle { left: @left + 1, top: @top + 1, right: @right - 1, bottom: @bottom - 1 }
 }

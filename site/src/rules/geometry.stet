@@ -64,6 +64,16 @@ pub fn Segment.side_of(self, point: Point) -> Int {
   (@to.x - @from.x) * (point.y - @from.y) - (@to.y - @from.y) * (point.x - @from.x)
 }
 
+// Whether any of it is less than `reach` from a point. Unlike `distance_to`, this is exact.
+pub fn Segment.comes_within(self, reach: Coordinate, point: Point) -> Bool {
+  square = squared_distance(@from, @to)
+  along = (point.x - @from.x) * (@to.x - @from.x) + (point.y - @from.y) * (@to.y - @from.y)
+  if along <= 0 { return squared_distance(@from, point) < reach * reach }
+  if along >= square { return squared_distance(@to, point) < reach * reach }
+  aside = i128(@side_of(point))
+  aside * aside < i128(reach * reach) * square
+}
+
 fn Segment.has_to_one_side(self, other: Segment) -> Bool {
   (first, second) = (@side_of(other.from), @side_of(other.to))
   (first > 0 and second > 0) or (first < 0 and second < 0)

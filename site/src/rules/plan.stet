@@ -45,7 +45,7 @@ spec fn can_stand(fence: Segment, garden: Garden) -> Bool {
     and not (garden.shed is some(shed) and enters(fence, shed))
 }
 
-spec fn is_on_grid(point: Point) -> Bool {
+pub spec fn is_on_grid(point: Point) -> Bool {
   0 <= point.x <= 10_000 and 0 <= point.y <= 8000 and point.x % 250 == 0 and point.y % 250 == 0
 }
 
@@ -69,7 +69,7 @@ pub fn is_peg(point: Point) -> Bool {
   hedge.holds(point) and point.x % peg_spacing == 0 and point.y % peg_spacing == 0
 }
 
-fn enters(fence: Segment, shed: Shed) -> Bool {
+pub fn enters(fence: Segment, shed: Shed) -> Bool {
   inside = shed.without_edges()
   inside.holds(fence.from) or not is_clear(fence.from, fence.to, inside.sides())
 }
