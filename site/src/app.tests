@@ -62,7 +62,7 @@ test "on a phone, each garden's name is on the screen along with them" {
   tab = open_garden()
   tab.resize(390, 800)
   tab.set_frame_rate(1)
-  for title in levels.all.map(level => level.title) {
+  for title in levels.all.map(level => level.title) + ["My Garden"] {
     tab.click(role(:button, title))
     (name, button) = (tab.bounding_box(css("#name")), tab.bounding_box("Let her graze"))
     expect tab.texts(css("#name")) == [title] and tab.is_visible(css("#name"))

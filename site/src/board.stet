@@ -47,7 +47,7 @@ fn paint_ground(pen: Pen) {
 
 pub view Board() {
   task show_ground {
-    restart on @pixels, game.level.id, pasture.phase, pasture.mouthfuls
+    restart on @pixels, game.level.garden, pasture.phase, pasture.mouthfuls
 
     await next_draw()
     if layer("ground") is some(pen) { paint_ground(pen) }

@@ -2,12 +2,11 @@
 import ./game
 import ./meter { Ribbon }
 import ./pasture
-import ./rules/levels
 
 pub view Chooser() {
   <nav aria-label="Gardens">
-    for i, level in levels.all {
-      rosette = level.targets.rosette_for(game.bests.get(level.id) else 0)
+    for i, level in game.row {
+      rosette = level.targets?.rosette_for(game.best_in(level) else 0)
       label = if rosette is some(won) { "{level.title}, {won.name}" } else { level.title }
       <button
         aria-label={label}

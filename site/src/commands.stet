@@ -25,6 +25,7 @@ pub table Command | label: Str                          | keys: Str {
 pub live available = Command.all.filter(command => match command {
   :go_on | :share | :mute | :help => true
   _ if pasture.phase != :planning => false
+  :peek => game.level.gardeners_plan is not none
   :remove => editor.selected is not none
   :undo => not game.history.earlier.is_empty()
   :redo => not game.history.later.is_empty()
@@ -63,6 +64,9 @@ pub fn run(command: Command) {
   }
 }
 
-fn peek() { editor.borrow(game.level.gardeners_plan, "This is the gardener's plan.") }
+fn peek() {
+  plan = game.level.gardeners_plan else return
+  editor.borrow(plan, "This is the gardener's plan.")
+}
 
 pub fn close_help() { @shows_help = false }

@@ -80,7 +80,9 @@ fn propose(next: Plan) {
 pub fn borrow(other: Plan, source: Str) {
   let_go()
   is_new = game.borrow(other)
-  messages.show(if is_new { "{source} Undo brings yours back." } else { "You already have this plan." })
+  messages.show(
+    if is_new { "{source} Undo brings yours back." } else { "You already have this plan." }
+  )
 }
 
 pub fn start_over() {

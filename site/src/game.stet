@@ -3,10 +3,11 @@ import json { Json }
 import storage
 import ./rules/drafts { Drafts }
 import ./rules/entry { Entry }
+import ./rules/homemade { my_garden, my_id }
 import ./rules/levels { Level }
-import ./rules/notation
 import ./rules/plan { Plan }
 import ./rules/report { Report }
+import ./rules/saves { entry_in, layout_in, score_key, steps_key, write_step }
 
 type SavedDrafts = distinct Map<Text, Drafts>
 type SavedPlans = distinct Map<Text, Text>
@@ -15,7 +16,7 @@ SavedDrafts is Json
 SavedPlans is Json
 BestPercents is Json
 
-// All of these go by a level's id.
+// The first is a level's id, and the others go by the keys in saves.stet.
 live last_visited = storage.slot<Text>("garden", "")
 live saved_drafts = storage.slot("drafts", SavedDrafts(Map()))
 live best_percents = storage.slot("best", BestPercents(Map()))
@@ -23,26 +24,40 @@ live best_percents = storage.slot("best", BestPercents(Map()))
 // Earlier versions of the page saved a plan by itself. It's read until its garden is next edited.
 live older_plans = storage.slot("plans", SavedPlans(Map()))
 
-pub var level = levels.find(@last_visited.value) else levels.all[0]
+live my_layout = layout_in(@saved_drafts.value.value.get(my_id)?.current else "")
+live saved_levels = levels.all + [my_garden(@my_layout)]
 
-pub live history = @saved_drafts.value.value.get(@level.id)
-  else Drafts(@older_plans.value.value.get(@level.id) else notation.write(@level.opening_plan))
+fn saved_level(id: Str) -> Level {
+  @saved_levels.first_where(it => it.id == id) else levels.all[0]
+}
 
-live saved_entry = notation.parse_entry(@history.current, @level)
+// The level and the entry are the saved ones, unless another tab has changed those and this one
+// has yet to catch up.
+pub var level = saved_level(@last_visited.value)
+pub live row = @saved_levels.map(it => if it.id == @level.id { @level } else { it })
 
-// This is the saved plan, unless another tab has changed that and this one has yet to catch up.
+pub live history = @saved_drafts.value.value.get(steps_key(@level)) else Drafts(
+  @older_plans.value.value.get(@level.id)
+    else write_step(Entry { plan: @level.opening_plan }, @level)
+)
+
+live saved_entry = entry_in(@history.current, @level)
+
 var entry = @saved_entry
 pub live plan = @entry.plan
 pub live is_borrowed = @entry.is_borrowed
-pub live is_behind = @entry != @saved_entry
+pub live is_behind = @level != saved_level(@level.id) or @entry != @saved_entry
 
 // This covers Undo and a change of garden, which don't go through `vet`.
 tested claim @level.objection_to(@plan) is none
 
-// The most of each lawn that has been mown with no tulip lost, on a plan of the player's own.
-pub live bests = @best_percents.value.value
+// The most of a lawn that has been mown with no tulip lost, on a plan of the player's own.
+pub fn best_in(garden: Level) -> Int? { @best_percents.value.value.get(score_key(garden)) }
 
-pub fn catch_up() { @entry = @saved_entry }
+pub fn catch_up() {
+  @level = saved_level(@level.id)
+  @entry = @saved_entry
+}
 
 pub fn open(next: Level) {
   if next.id == @level.id { return }
@@ -59,7 +74,7 @@ pub fn start_over() { enter(Entry { plan: @level.opening_plan }, false) }
 fn enter(next: Entry, amends: Bool) {
   vet(next.plan)
   if next == @entry { return }
-  (shown, text) = (notation.write_entry(@entry), notation.write_entry(next))
+  (shown, text) = (write_step(@entry, @level), write_step(next, @level))
 
   // If the last edit was another tab's, its plan stays a step to undo.
   revise((edit it) => it.adopt(text, amends and it.current == shown))
@@ -71,9 +86,9 @@ pub fn borrow(other: Plan) -> Bool {
   vet(other)
   here = copy @level
   revise((edit it) => {
-    saved = notation.parse_entry(it.current, here)
+    saved = entry_in(it.current, here)
     next = saved.replaced_by(other)
-    if next != saved { it.adopt(notation.write_entry(next), false) }
+    if next != saved { it.adopt(write_step(next, here), false) }
     next != saved
   })
 }
@@ -88,15 +103,16 @@ pub fn step_forward() { revise((edit it) => it.redo()) }
 
 // Every change to a plan goes through here.
 fn revise<R: Owned>(change: pure fn(edit Drafts) -> R) -> R {
-  (id, first) = (copy @level.id, copy @history)
-  answer = @saved_drafts.change(it => change(edit it.value.get_or_insert(id, first)))
+  (key, first) = (steps_key(@level), copy @history)
+  answer = @saved_drafts.change(it => change(edit it.value.get_or_insert(key, first)))
   catch_up()
   answer
 }
 
-// The entry is still the one that she was let loose on, since nothing changes it while she's out.
+// The level and the entry are still those that she was let loose on, since nothing changes them
+// while she's out.
 pub fn record_score(report: Report) {
   percent = @entry.score(report) else return
-  id = copy @level.id
-  @best_percents.change(it => it.value[id] = max(percent, it.value.get(id) else 0))
+  key = score_key(@level)
+  @best_percents.change(it => it.value[key] = max(percent, it.value.get(key) else 0))
 }

@@ -8,6 +8,12 @@ pub fn open_garden(address: Str = "/") -> BrowserTab {
   tab
 }
 
+pub fn open_my_garden() -> BrowserTab {
+  tab = open_garden()
+  tab.click(css("nav button:nth-child(9)"))
+  tab
+}
+
 // The picture is 11.2 m wide, and the lawn starts 0.6 m into it.
 pub fn pixel_of(tab: BrowserTab, x: Int, y: Int) -> (F64, F64) {
   scale = tab.bounding_box(css(".board")).width / 11_200.0

@@ -21,6 +21,7 @@
 
 .targets { display: flex; justify-content: space-between; margin: 0; padding: 0; font-size: 0.85rem }
 .targets li { display: flex; gap: 0.3rem; align-items: center; margin: 0; color: var(--muted-foreground) }
+.goal { color: var(--muted-foreground); font-size: 0.85rem; line-height: 1.6 }
 
 .ribbon { flex: none; width: 1.2em; height: 1.6em }
 .tails { fill: color-mix(in srgb, var(--metal) 78%, black) }

@@ -1,6 +1,7 @@
 // How much of the lawn is mown, beside what each rosette takes.
 import ./game
 import ./pasture
+import ./rules/homemade { least_to_send }
 import ./rules/report { Rosette }
 
 pub view Meter() {
@@ -11,22 +12,26 @@ pub view Meter() {
       <span>
         if pasture.phase == :planning { "Lawn in reach " } else { "Lawn mown " }
       </span>
-      if game.bests.get(game.level.id) is some(best) { <small>"(best {best}%) "</small> }
+      if game.best_in(game.level) is some(best) { <small>"(best {best}%) "</small> }
       <b>"{percent}%"</b>
     </p>
     <div class="track" class.spoiled={pasture.tally.tulips_lost() > 0}>
       <div class="filled" style.width="{percent}%"></div>
-      for rosette in Rosette.all {
-        <i class={rosette.name} style.left="{game.level.targets.percent_for(rosette)}%"></i>
+      if game.level.targets is some(targets) {
+        for rosette in Rosette.all {
+          <i class={rosette.name} style.left="{targets.percent_for(rosette)}%"></i>
+        }
       }
     </div>
-    <ul class="targets" aria-label="Rosettes, if no tulip is lost">
-      for rosette in Rosette.all {
-        <li>
-          <Ribbon rosette={rosette}/>"{rosette.title} {game.level.targets.percent_for(rosette)}%"
-        </li>
-      }
-    </ul>
+    if game.level.targets is some(targets) {
+      <ul class="targets" aria-label="Rosettes, if no tulip is lost">
+        for rosette in Rosette.all {
+          <li><Ribbon rosette={rosette}/>"{rosette.title} {targets.percent_for(rosette)}%"</li>
+        }
+      </ul>
+    } else {
+      <p class="goal">"To send it, mow {least_to_send}% and spare every tulip."</p>
+    }
   </div>
 }
 

@@ -25,8 +25,7 @@ pub view Panel() {
           :done => { <Icon name={icons.rotate_ccw}/> "Try again" }
         }
       </button>
-      has_won = pasture.phase == :done and pasture.tally.rosette(game.level.targets) is not none
-      if has_won and game.level.next() is some(next) {
+      if pasture.rosette is not none and game.level.next() is some(next) {
         <button class="primary" on.click={if is_single(event) { pasture.move_to(next) }}>
           "Next garden" <Icon name={icons.arrow_right}/>
         </button>

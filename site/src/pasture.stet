@@ -36,6 +36,13 @@ pub live phase: Phase = match @outing?.is_done {
 // This is a forecast until she's let loose, and then a running count.
 pub live tally = if @outing is some(outing) { Report(outing.lawn) } else { Report(survey.outcome) }
 
+// This is won only if the plan is the player's own.
+pub live rosette = if @phase == :done and game.level.targets is some(targets) {
+  @tally.rosette(targets)
+} else {
+  none
+}
+
 // The grass is repainted, with a munch, once for each of these and not for every tuft.
 pub live mouthfuls = (@outing?.lawn.eaten.size else 0) / plants_per_mouthful
 

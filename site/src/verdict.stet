@@ -2,6 +2,7 @@
 import ./game
 import ./meter { Ribbon }
 import ./pasture
+import ./rules/homemade { is_good_enough_to_send, least_to_send }
 import ./rules/report { Report, Targets }
 
 pub view Verdict() {
@@ -9,10 +10,14 @@ pub view Verdict() {
 
   <div class="verdict" role="status">
     if pasture.phase == :done {
-      if not game.is_borrowed and tally.rosette(game.level.targets) is some(rosette) {
+      if not game.is_borrowed and pasture.rosette is some(rosette) {
         <span class="prize"><Ribbon rosette={rosette}/></span>
       }
-      (headline, remark) = judgment(tally, game.level.targets, game.is_borrowed)
+      (headline, remark) = if game.level.targets is some(targets) {
+        judgment(tally, targets, game.is_borrowed)
+      } else {
+        fitness(tally)
+      }
       <div><h3>{headline}</h3><p>{remark}</p></div>
     } else {
       <div><h3>"Munch, munch…"</h3><p>"She won't stop while there's anything in reach."</p></div>
@@ -37,6 +42,18 @@ fn judgment(tally: Report, targets: Targets, is_borrowed: Bool) -> (Text, Text) 
   }
 
   (headline, remark)
+}
+
+// My Garden has no rosettes, so a plan there is judged by whether it can be sent.
+fn fitness(tally: Report) -> (Text, Text) {
+  if is_good_enough_to_send(tally) {
+    ("Ready to send", "Copy a link, and see whether a friend can match it.")
+  } else if tally.tulips_lost() > 0 {
+    ("Oh no, the tulips!", "It can't be sent unless she leaves every one standing.")
+  } else {
+    short = least_to_send - tally.percent_mown()
+    ("Still rather shaggy", "Another {short}% would make it fit to send.")
+  }
 }
 
 pub view Damage() {

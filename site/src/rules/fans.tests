@@ -2,7 +2,7 @@ import ./garden { Garden }
 import ./geometry { line }
 import ./levels
 import ./plan { Plan }
-import ./sketches { Sketch }
+import ./sketches { Sketch, gardeners_plan_in }
 import ./tangles { Tangle }
 
 test "the arc past a corner has the rope that's left" {
@@ -46,7 +46,7 @@ fn expect_true_shading(plan: Plan, garden: Garden) {
 
 test "in each garden, what's shaded is what she can reach" {
   level = levels.all[each(0..levels.all.size)]
-  expect_true_shading(level.gardeners_plan, level.garden)
+  expect_true_shading(gardeners_plan_in(level), level.garden)
 }
 
 test "among tangled fences, what's shaded is what she can reach" (tangle: Tangle) {

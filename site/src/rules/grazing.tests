@@ -3,7 +3,7 @@ import ./garden { Garden }
 import ./levels
 import ./notation
 import ./plan { Plan }
-import ./sketches { Sketch }
+import ./sketches { Sketch, gardeners_plan_in }
 import ./tangles { Tangle }
 import ./temptation { waiting_rope, way_to_nearest_tulip }
 
@@ -52,7 +52,7 @@ fn expect_fair_walk(plan: Plan, garden: Garden) {
 
 test "in each garden, she walks to all that she eats, and the rope never jumps a post" {
   level = levels.all[each(0..levels.all.size)]
-  expect_fair_walk(level.gardeners_plan, level.garden)
+  expect_fair_walk(gardeners_plan_in(level), level.garden)
 }
 
 test "among tangled fences, she does the same" (tangle: Tangle) {

@@ -1,10 +1,13 @@
-// The gardens that there are to play. Each gardener's plan was the best that a search could find,
+// The gardener's eight gardens. Each gardener's plan was the best that a search could find,
 // and gold is set a little under it. Bronze takes more than can be mown with no fences.
 import ./garden { Bed, Garden, Rectangle }
 import ./geometry { Point, line }
 import ./lawn { Variety }
+import ./layout { Layout }
 import ./plan { Objection, Plan, keeps_limits }
 import ./report { Targets }
+
+pub type Maker = gardener | player(Layout) | friend(Layout)
 
 pub data Level {
   // Saved plans and shared links name a level by this, so it mustn't change.
@@ -13,9 +16,11 @@ pub data Level {
   advice: Text,
   garden: Garden,
   fence_allowance: Int,
-  targets: Targets,
   opening_plan: Plan,
-  gardeners_plan: Plan,
+  // My Garden has neither of these.
+  targets: Targets?,
+  gardeners_plan: Plan?,
+  maker: Maker = :gardener,
 }
 
 pub fn Level.objection_to(self, plan: Plan) -> Objection? {

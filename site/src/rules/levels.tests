@@ -2,7 +2,7 @@ import ./geometry { Segment, distance, is_clear }
 import ./lawn { Lawn, is_tuft }
 import ./plan { RopeLength, longest_fence, longest_rope, rope_step }
 import ./report { Report }
-import ./sketches { all_pegs, stakes_in }
+import ./sketches { all_pegs, gardeners_plan_in, stakes_in }
 import ./temptation { way_to_nearest_tulip }
 
 // A separate program counted the tufts that each gardener's plan mows, and those in its garden.
@@ -11,21 +11,23 @@ const counted = [
   (1299, 1704),
 ]
 
+fn targets_in(level: Level) -> Targets { level.targets else panic("it has no targets") }
+
 test "every garden can be won, and its plans keep to its limits" {
   i = each(0..all.size)
   level = all[i]
   expect level.objection_to(level.opening_plan) is none
-  expect level.objection_to(level.gardeners_plan) is none
+  expect level.objection_to(gardeners_plan_in(level)) is none
 
-  lawn = Lawn.grazed(level.gardeners_plan.tether(level.garden), level.garden.plants())
+  lawn = Lawn.grazed(gardeners_plan_in(level).tether(level.garden), level.garden.plants())
   report = Report(lawn)
-  expect report.rosette(level.targets) == :gold
+  expect report.rosette(targets_in(level)) == :gold
   expect (report.tufts_eaten, report.tufts()) == counted[i]
 }
 
 test "gold is a little under the gardener's score, and silver is about halfway to it from bronze" {
   i = each(0..all.size)
-  (targets, (mown, tufts)) = (all[i].targets, counted[i])
+  (targets, (mown, tufts)) = (targets_in(all[i]), counted[i])
   expect 1 <= 100 * mown / tufts - targets.gold <= 6
   expect (2 * targets.silver - targets.bronze - targets.gold).abs() <= 2
 }
@@ -43,7 +45,7 @@ test "no rosette can be won without a fence" {
     plan.rope =
       RopeLength.of(min((nearest.length - 1).round_down(rope_step), longest_rope)) else continue
     report = Report(Lawn.grazed(plan.tether(level.garden), plants))
-    expect report.losses.is_empty() and report.rosette(level.targets) is none
+    expect report.losses.is_empty() and report.rosette(targets_in(level)) is none
   }
 }
 
@@ -63,7 +65,7 @@ test "no bed can be saved just by standing fences on its tulips" {
 
 test "no gardener's plan owes its rosette to a fence that stands on a tulip" {
   level = all[each(0..all.size)]
-  tether = level.gardeners_plan.tether(level.garden)
+  tether = gardeners_plan_in(level).tether(level.garden)
   tulips = level.garden.plants().filter(plant => not is_tuft(plant))
   covered = tulips.map(tulip => tulip.at).filter(at => not is_clear(at, at, tether.fences))
   beside = covered.flat_map(
@@ -75,7 +77,7 @@ test "no gardener's plan owes its rosette to a fence that stands on a tulip" {
 test "no garden opens already won" {
   level = all[each(0..all.size)]
   lawn = Lawn.grazed(level.opening_plan.tether(level.garden), level.garden.plants())
-  expect Report(lawn).rosette(level.targets) is none
+  expect Report(lawn).rosette(targets_in(level)) is none
 }
 
 test "the gardens follow each other in order, under the ids that saves and links use" {

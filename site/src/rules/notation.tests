@@ -1,10 +1,10 @@
 import random
 import ./layout { bed, first_with, shed, wall }
-import ./sketches { Sketch, any_layout }
+import ./sketches { Sketch, any_layout, gardeners_plan_in }
 
 test "a plan reads back as it was written" {
   for level in levels.all {
-    expect parse(write(level.gardeners_plan), level) == level.gardeners_plan
+    expect parse(write(gardeners_plan_in(level)), level) == gardeners_plan_in(level)
   }
 }
 
@@ -21,8 +21,8 @@ test "a saved plan reads back as borrowed just if it was" (seed: u64, is_borrowe
 
 test "a plan saved by an earlier version is the player's own, and so is a damaged one's stand-in" {
   cottage = levels.all[0]
-  expect parse_entry(write(cottage.gardeners_plan), cottage)
-    == Entry { plan: cottage.gardeners_plan }
+  expect parse_entry(write(gardeners_plan_in(cottage)), cottage)
+    == Entry { plan: gardeners_plan_in(cottage) }
   expect parse_entry(each("?", "borrowed:?"), cottage) == Entry { plan: cottage.opening_plan }
 }
 

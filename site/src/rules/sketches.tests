@@ -65,6 +65,10 @@ fn ends_in(garden: Garden) -> List<Point> {
   garden.barriers().flat_map(barrier => [barrier.from, barrier.to])
 }
 
+pub fn gardeners_plan_in(level: Level) -> Plan {
+  level.gardeners_plan else panic("it has no gardener's plan")
+}
+
 pub fn all_pegs() -> List<Point> {
   (columns, rows) = (width / peg_spacing + 1, depth / peg_spacing + 1)
   List.filled_by(columns * rows, n => Point(n % columns * peg_spacing, n / columns * peg_spacing))
