@@ -59,3 +59,9 @@ test "with any plan in any garden, what's shaded is what she can reach" (seed: u
   sketch = Sketch(seed)
   expect_true_shading(sketch.plan, sketch.level.garden)
 }
+
+test "with any plan in any layout, what's shaded is what she can reach" (seed: u64) {
+  set_time_limit(120s)
+  sketch = Sketch.homemade(seed)
+  expect_true_shading(sketch.plan, sketch.level.garden)
+}

@@ -66,6 +66,12 @@ test "with any plan in any garden, she does the same" (seed: u64) {
   expect_fair_walk(sketch.plan, sketch.level.garden)
 }
 
+test "with any plan in any layout, she does the same" (seed: u64) {
+  set_time_limit(120s)
+  sketch = Sketch.homemade(seed)
+  expect_fair_walk(sketch.plan, sketch.level.garden)
+}
+
 test "rounding a step doesn't take her through a post that she brushes" {
   (id, text) = each(
     ("walled", "8300-8500-7500-3750-1250-2750-2500-2750-2500-3750-2750-6000-2750-5250-2750"),

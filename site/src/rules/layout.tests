@@ -1,5 +1,5 @@
 import ./geometry { line }
-import ./sketches { all_pegs }
+import ./sketches { all_pegs, any_layout, stakes_in }
 
 pub fn bed(x: Int, y: Int, radius: Int, variety: Variety = :red_emperor) -> Thing {
   :bed(RoundBed { variety, center: Point(x, y), radius })
@@ -95,6 +95,13 @@ test "the opening stake is on the nearest grass peg, taking the topmost and then
   expect first_layout.opening_plan() == Plan { stake: Point(2000, 4000), rope: 2000 }
   expect first_with([bed(2000, 4000, 800)]).opening_plan().stake == Point(1500, 3250)
   expect first_with([wall(2000, 2000, 2000, 6000)]).opening_plan().stake == Point(1750, 4000)
+}
+
+test "any layout's opening plan is allowed, and no grass peg is better for it" (seed: u64) {
+  layout = any_layout(seed)
+  pegs = stakes_in(layout.garden())
+  best = pegs.min_by(peg => (squared_distance(peg, Point(2000, 4000)), peg.y, peg.x))
+  expect layout.opening_plan().stake == best and layout.flaw_under(layout.opening_plan()) is none
 }
 
 test "the garden has the layout's things" {

@@ -56,8 +56,9 @@ fn can_be_under_a_fence(spot: Point) -> Bool {
 }
 
 test "no bed can be saved just by standing fences on its tulips" {
-  level = all[each(0..all.size)]
-  for bed in level.garden.beds {
+  // The smallest bed that a player can lay out has the tulips that every larger one has.
+  smallest = round_bed(:ballerina, 5000, 4000, 500)
+  for bed in all[each(0..all.size)].garden.beds + [smallest] {
     tulips = Garden { beds: [bed] }.plants().filter(plant => not is_tuft(plant))
     expect tulips.any(tulip => not can_be_under_a_fence(tulip.at))
   }

@@ -4,6 +4,7 @@ import random { Rng }
 import ./garden { Garden, depth, width }
 import ./geometry { Point, Segment }
 import ./gesture { nearest_peg }
+import ./homemade { my_garden }
 import ./lawn { Variety }
 import ./layout { Layout, RoundBed, Thing, shed_between, wall_between }
 import ./levels { Level }
@@ -15,6 +16,15 @@ pub data Sketch { level: Level, plan: Plan }
 pub fn Sketch.new(seed: u64) -> Sketch {
   var rng = random.new(seed)
   level = levels.all[rng.below(levels.all.size)]
+  sketch_in(level, edit rng)
+}
+
+pub fn Sketch.homemade(seed: u64) -> Sketch {
+  var rng = random.new(~seed)
+  sketch_in(my_garden(any_layout(seed)), edit rng)
+}
+
+fn sketch_in(level: Level, edit rng: Rng) -> Sketch {
   stake = pick(edit rng, stakes_in(level.garden))
   rope = shortest_rope + rope_step * rng.below((longest_rope - shortest_rope) / rope_step + 1)
   var plan = Plan { stake, rope }
