@@ -183,6 +183,12 @@ pub fn Layout.flaw_under(self, plan: Plan) -> Flaw? {
   }
 }
 
+// This takes the place of the thing at `index`, or is added if that's just past the last.
+pub fn Layout.with_thing(take self, index: Int, thing: Thing) -> Layout {
+  if index == @things.size { @things.push(thing) } else { @things[index] = thing }
+  self
+}
+
 pub fn Layout.garden(self) -> Garden {
   var garden = Garden { beds: [] }
   for thing in @things {
