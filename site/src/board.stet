@@ -3,6 +3,7 @@ import browser
 import ./editor
 import ./game
 import ./keyboard
+import ./landscaper
 import ./paint/brushes { Pen, blank_pen }
 import ./paint/ground
 import ./paint/scene { paint_scene }
@@ -41,13 +42,13 @@ fn paint_ground(pen: Pen) {
     ground.paint_tufts(pen, survey.plants, [])
   }
 
-  for bed in game.level.garden.beds { ground.paint_bed(pen, bed) }
+  for bed in landscaper.garden.beds { ground.paint_bed(pen, bed) }
   ground.paint_hedge(pen)
 }
 
 pub view Board() {
   task show_ground {
-    restart on @pixels, game.level.garden, pasture.phase, pasture.mouthfuls
+    restart on @pixels, landscaper.garden, pasture.phase, pasture.mouthfuls
 
     await next_draw()
     if layer("ground") is some(pen) { paint_ground(pen) }
@@ -72,12 +73,13 @@ pub view Board() {
   }
 
   <div
+    id="board"
     class="board"
     role="application"
-    aria-label={describe(editor.draft)}
+    aria-label={describe(editor.draft, game.level.maker)}
     tabindex="0"
     class.loose={pasture.phase != :planning}
-    class.can-grab={editor.grip is some(grip) and grip != :grass}
+    class.can-grab={editor.can_grab}
     on.keydown={keyboard.press(event)}
     on.blur={editor.lose_focus()}
     on.pointerdown={pointer.down(event)}

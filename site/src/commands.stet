@@ -2,6 +2,7 @@
 import widgets/shortcuts
 import ./editor
 import ./game
+import ./landscaper
 import ./pasture
 import ./rules/plan { rope_step }
 import ./sharing
@@ -11,7 +12,7 @@ pub table Command | label: Str                          | keys: Str {
   go_on           | "Let her graze, skip, or try again" | "g"
   shorten         | "Shorten the rope"                  | "["
   lengthen        | "Lengthen the rope"                 | "]"
-  remove          | "Remove the selected fence"         | "backspace"
+  remove          | "Remove what's selected"            | "backspace"
   cancel          | "Cancel a drag or a selection"      | "escape"
   undo            | "Undo"                              | "mod+z"
   redo            | "Redo"                              | "mod+shift+z"
@@ -23,10 +24,11 @@ pub table Command | label: Str                          | keys: Str {
 }
 
 pub live available = Command.all.filter(command => match command {
+  :go_on | :shorten | :lengthen if landscaper.is_at_work => false
   :go_on | :share | :mute | :help => true
   _ if pasture.phase != :planning => false
   :peek => game.level.gardeners_plan is not none
-  :remove => editor.selected is not none
+  :remove => editor.has_selection
   :undo => not game.history.earlier.is_empty()
   :redo => not game.history.later.is_empty()
   else => true
@@ -52,7 +54,7 @@ pub fn run(command: Command) {
     :go_on => pasture.go_on()
     :shorten => editor.set_rope(game.plan.rope - rope_step)
     :lengthen => editor.set_rope(game.plan.rope + rope_step)
-    :remove => editor.remove_fence()
+    :remove => editor.remove_selected()
     :cancel => editor.let_go()
     :undo => editor.undo()
     :redo => editor.redo()

@@ -1,6 +1,8 @@
 // The player's edits to the plan. Any other edit ends a drag that's under way, so that letting go
-// can't bring back an older plan.
+// can't bring back an older plan. While My Garden is being laid out, the pointer is
+// landscaper.stet's.
 import ./game
+import ./landscaper
 import ./messages
 import ./rules/geometry { Point }
 import ./rules/gesture { Gesture, Grip, grip_at, nearest_peg, on_lawn }
@@ -17,10 +19,18 @@ var is_adjusting_rope = false
 
 pub live draft = @held?.draft else game.plan
 pub live grip: Grip? = if @held is some(held) { held.grip } else { @hovered }
+pub live is_holding = @held is not none or landscaper.held is not none
+pub live can_grab = (@grip is some(grip) and grip != :grass) or landscaper.handle is not none
+pub live has_selection = @selected is not none or landscaper.selected is not none
 pub live fences_left = game.level.fence_allowance - @draft.fences.size
 
 pub fn press(point: Point, leeway: F64) {
-  @held = Gesture(game.plan, point, leeway, selected: @selected)
+  if landscaper.is_at_work {
+    landscaper.press(point, leeway)
+  } else {
+    @held = Gesture(game.plan, point, leeway, selected: @selected)
+  }
+
   @objection = none
   @is_adjusting_rope = false
 
@@ -30,7 +40,9 @@ pub fn press(point: Point, leeway: F64) {
 
 pub fn move_to(point: Point, leeway: F64) {
   @pointed_peg = nearest_peg(on_lawn(point))
-  if edit @held is some(held) {
+  if landscaper.is_at_work {
+    landscaper.move_to(point, leeway)
+  } else if edit @held is some(held) {
     held.drag_to(point, game.level)
     @objection = held.objection
   } else {
@@ -39,18 +51,21 @@ pub fn move_to(point: Point, leeway: F64) {
 }
 
 pub fn leave() {
+  landscaper.leave()
   @pointed_peg = none
   @hovered = none
 }
 
 // A selection outlasts this, since the focus may be on its way to the Remove button.
 pub fn lose_focus() {
+  landscaper.drop()
   @held = none
   leave()
 }
 
 // A click selects a fence. On the grass it ends the selection, or else moves the stake.
 pub fn release(point: Point) {
+  landscaper.release()
   ended = @held.take() else return
   if ended.is_drag {
     game.adopt(ended.draft)
@@ -62,7 +77,13 @@ pub fn release(point: Point) {
   @selected = ended.grip.fence_index()
 }
 
+pub fn toggle_laying_out() {
+  let_go()
+  landscaper.set_at_work(not landscaper.is_at_work)
+}
+
 pub fn let_go() {
+  landscaper.let_go()
   @held = none
   @selected = none
   @objection = none
@@ -106,6 +127,10 @@ pub fn undo() {
 pub fn redo() {
   let_go()
   game.step_forward()
+}
+
+pub fn remove_selected() {
+  if landscaper.is_at_work { landscaper.remove_selected() } else { remove_fence() }
 }
 
 // Removes the selected fence, or else the newest.

@@ -4,6 +4,7 @@ import storage
 import ./rules/drafts { Drafts }
 import ./rules/entry { Entry }
 import ./rules/homemade { my_garden, my_id }
+import ./rules/layout { Layout }
 import ./rules/levels { Level }
 import ./rules/plan { Plan }
 import ./rules/report { Report }
@@ -24,7 +25,7 @@ live best_percents = storage.slot("best", BestPercents(Map()))
 // Earlier versions of the page saved a plan by itself. It's read until its garden is next edited.
 live older_plans = storage.slot("plans", SavedPlans(Map()))
 
-live my_layout = layout_in(@saved_drafts.value.value.get(my_id)?.current else "")
+pub live my_layout = layout_in(@saved_drafts.value.value.get(my_id)?.current else "")
 live saved_levels = levels.all + [my_garden(@my_layout)]
 
 fn saved_level(id: Str) -> Level {
@@ -78,6 +79,16 @@ fn enter(next: Entry, amends: Bool) {
 
   // If the last edit was another tab's, its plan stays a step to undo.
   revise((edit it) => it.adopt(text, amends and it.current == shown))
+}
+
+pub fn lay_out(next: Layout) {
+  if @level.maker is not :player(_) or next.flaw_under(@plan) is not none {
+    panic("the editor let a bad layout through")
+  }
+
+  if @level.maker == :player(next) { return }
+  step = write_step(@entry, my_garden(next))
+  revise((edit it) => it.adopt(step, false))
 }
 
 // What the garden already has is the saved plan, which a tab where the goat was loose may not show.

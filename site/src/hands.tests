@@ -65,6 +65,16 @@ pub fn text_of(tab: BrowserTab, selector: Str) -> Text { tab.texts(css(selector)
 
 pub fn is_borrowed(tab: BrowserTab) -> Bool { tab.is_visible("Borrowed plan: no score is kept.") }
 
+// What the picture's name says is in the garden, after its opening words.
+pub fn contents(tab: BrowserTab) -> Text {
+  tab.name_of(css(".board")).cut_text("top left. ").1 else panic("the picture has no name")
+}
+
+pub fn add(tab: BrowserTab, thing: Str, from: (Int, Int), to: (Int, Int)) {
+  tab.click("Add a {thing}")
+  drag(tab, from, to)
+}
+
 pub fn graze_at_once(tab: BrowserTab) {
   tab.click("Let her graze")
   tab.click("Skip to the end")

@@ -2,6 +2,7 @@
 // here too, where there's room kept for it.
 import notices { Notices }
 import ./editor
+import ./landscaper
 import ./messages
 import ./pasture
 import ./staging
@@ -11,6 +12,10 @@ pub view Hint() {
     <p class="hint" role="status">
       if messages.current is some(message) {
         <b class="message" class.objection={message.is_error}>{message.text}</b>
+      } else if landscaper.is_at_work {
+        <span class.objection={landscaper.flaw is not none}>
+          {landscaper.flaw?.message else @layout_advice}
+        </span>
       } else if pasture.phase == :planning {
         <span class.objection={editor.objection is not none}>
           {editor.objection?.message else @advice}
@@ -36,4 +41,12 @@ live advice: Literal = match editor.grip {
   _ if editor.held?.is_drag == true => "A fence can be up to 2 m long."
   _ if editor.fences_left == 0 => "Drag the stake, a fence or a post to move it."
   _ => "Drag across the grass to draw a fence, or click it to set the stake there."
+}
+
+live layout_advice: Literal = match landscaper.tool {
+  some(:bed) => "Click where the bed should go."
+  some(:wall) => "Drag from one end of the wall to the other. It can be up to 6 m long."
+  some(:shed) => "Drag from one corner of the shed to the opposite one."
+  _ if landscaper.handle?.opposite is not none => "Drag this to reshape it."
+  _ => "Drag a bed, a wall or the shed to move it, or click it to change or remove it."
 }

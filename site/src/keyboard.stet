@@ -21,7 +21,7 @@ pub fn press(key: KeyEvent) {
     "ArrowUp" => move_to(at.x, at.y - step)
     "ArrowDown" => move_to(at.x, at.y + step)
     "Enter" | " " => if not key.repeat { toggle(at) }
-    "Delete" if editor.selected is not none => editor.remove_fence()
+    "Delete" if editor.has_selection => editor.remove_selected()
     else => return
   }
 
@@ -31,6 +31,6 @@ pub fn press(key: KeyEvent) {
 fn move_to(x: Int, y: Int) { editor.move_to(on_lawn(Point(x, y)), leeway) }
 
 fn toggle(at: Point) {
-  if editor.held is none { editor.press(at, leeway) } else { editor.release(at) }
+  if editor.is_holding { editor.release(at) } else { editor.press(at, leeway) }
   editor.move_to(at, leeway)
 }

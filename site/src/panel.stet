@@ -1,10 +1,13 @@
 // The card beside the garden. One button leads from the plan to the verdict and back again.
 import icons { Icon }
+import ./editor
 import ./game
+import ./landscaper
 import ./meter { Meter }
 import ./pasture
 import ./planner { Planner }
 import ./toolbar { Toolbar }
+import ./toolshed { Toolshed }
 import ./verdict { Damage, Verdict }
 
 pub view Panel() {
@@ -12,19 +15,17 @@ pub view Panel() {
     <hgroup><h2>{game.level.title}</h2><p>{game.level.advice}</p></hgroup>
     <Meter/>
     <div class="stage">
-      if pasture.phase == :planning { <Planner/> } else { <Verdict/><Damage/> }
+      if landscaper.is_at_work {
+        <Toolshed/>
+      } else if pasture.phase == :planning {
+        <Planner/>
+      } else {
+        <Verdict/><Damage/>
+      }
     </div>
     <div class="actions" tabindex="-1">
-      <button
-        class.primary={pasture.phase == :planning}
-        on.click={if is_single(event) { pasture.go_on() }}
-      >
-        match pasture.phase {
-          :planning => { <Icon name={icons.play}/> "Let her graze" }
-          :grazing => { <Icon name={icons.fast_forward}/> "Skip to the end" }
-          :done => { <Icon name={icons.rotate_ccw}/> "Try again" }
-        }
-      </button>
+      if pasture.phase == :planning and game.level.maker is :player(_) { <LayOutButton/> }
+      if not landscaper.is_at_work { <MainButton/> }
       if pasture.rosette is not none and game.level.next() is some(next) {
         <button class="primary" on.click={if is_single(event) { pasture.move_to(next) }}>
           "Next garden" <Icon name={icons.arrow_right}/>
@@ -33,6 +34,32 @@ pub view Panel() {
     </div>
     <Toolbar/>
   </aside>
+}
+
+view MainButton() {
+  <button
+    class.primary={pasture.phase == :planning}
+    on.click={if is_single(event) { pasture.go_on() }}
+  >
+    match pasture.phase {
+      :planning => { <Icon name={icons.play}/> "Let her graze" }
+      :grazing => { <Icon name={icons.fast_forward}/> "Skip to the end" }
+      :done => { <Icon name={icons.rotate_ccw}/> "Try again" }
+    }
+  </button>
+}
+
+view LayOutButton() {
+  <button
+    class.primary={landscaper.is_at_work}
+    on.click={if is_single(event) { editor.toggle_laying_out() }}
+  >
+    if landscaper.is_at_work {
+      <Icon name={icons.check}/> "Done"
+    } else {
+      <Icon name={icons.pencil_ruler}/> "Lay out"
+    }
+  </button>
 }
 
 // The second half of a double click would press whatever has just taken a button's place.

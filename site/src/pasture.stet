@@ -1,6 +1,7 @@
 // The goat, from when she's let loose until the player goes back to the plan.
 import ./editor
 import ./game
+import ./landscaper
 import ./rules/grazing { Grazing }
 import ./rules/lawn { Lawn }
 import ./rules/levels { Level }
@@ -75,6 +76,7 @@ fn keep_score() {
 pub fn move_to(level: Level) {
   @outing = none
   editor.let_go()
+  landscaper.set_at_work(false)
   game.open(level)
 }
 

@@ -13,14 +13,14 @@ var pressed_id = 0
 
 pub fn down(event: PointerEvent) {
   if pasture.phase != :planning { return }
-  if event.button != 0 or (event.touch and editor.held is not none) { return }
+  if event.button != 0 or (event.touch and editor.is_holding) { return }
   @pressed_id = event.id
   editor.press(point_of(event), leeway_of(event))
 }
 
 pub fn move(event: PointerEvent) {
   if pasture.phase != :planning { return }
-  if editor.held is none or event.id == @pressed_id {
+  if not editor.is_holding or event.id == @pressed_id {
     editor.move_to(point_of(event), leeway_of(event))
   }
 }

@@ -1,6 +1,6 @@
 // What stands in the garden at this moment.
 import ./editor
-import ./game
+import ./landscaper
 import ./paint/goat { Goat }
 import ./paint/scene { Scene }
 import ./paint/tape { Tape }
@@ -19,7 +19,7 @@ pub live measure: Tape? = if pasture.phase == :planning and editor.pointed_peg i
 }
 
 live planning = Scene {
-  garden: game.level.garden,
+  garden: landscaper.garden,
   plan: editor.draft,
   selected: editor.selected,
   tulips: scene.tulips_on(survey.outcome, :in_reach),

@@ -1,5 +1,7 @@
-// How the page writes lengths and plans.
+// How the page writes lengths, plans and layouts.
 import ./rules/geometry { Point, meter }
+import ./rules/layout { Thing }
+import ./rules/levels { Maker }
 import ./rules/plan { Plan }
 
 // This rounds up to a tenth, so that a way reads as longer than the rope just when it is.
@@ -11,9 +13,24 @@ pub fn in_meters(length: Int) -> Text {
 expect in_meters(4000) == "4.0 m" and in_meters(4001) == "4.1 m"
 
 // This is for someone who can't see the picture.
-pub fn describe(plan: Plan) -> Text {
+pub fn describe(plan: Plan, maker: Maker) -> Text {
+  things = match maker {
+    :gardener => ""
+    :player(layout) | :friend(layout) => layout.things.map(describe_thing).join("")
+  }
+
   fences = plan.fences.map(fence => " A fence runs from {place(fence.from)} to {place(fence.to)}.")
-  "The garden, in meters from its top left. The stake is at {place(plan.stake)}.{fences.join("")}"
+  "The garden, in meters from its top left. The stake is at {place(plan.stake)}.{fences.join("")}{things}"
+}
+
+fn describe_thing(thing: Thing) -> Text {
+  match thing {
+    :bed(it) =>
+      " A {it.variety.title} bed of radius {in_meters(it.radius)} is at {place(it.center)}."
+    :wall(it) => " A wall runs from {place(it.from)} to {place(it.to)}."
+    :shed(it) =>
+      " The shed runs from {place(Point(it.left, it.top))} to {place(Point(it.right, it.bottom))}."
+  }
 }
 
 fn place(point: Point) -> Text {

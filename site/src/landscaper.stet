@@ -1,0 +1,104 @@
+// The player's edits to My Garden's layout. editor.stet passes the pointer on to this while it's
+// at work.
+import ./game
+import ./messages
+import ./rules/digging { Digging, Handle, Tool, handle_at }
+import ./rules/geometry { Point }
+import ./rules/layout { Flaw, Layout, Thing }
+
+pub var is_at_work = false
+
+// This is what the next press adds. With none, a press picks something up.
+pub var tool: Tool? = none
+pub var held: Digging? = none
+pub var selected: Int? = none
+pub var flaw: Flaw? = none
+var hovered: Handle? = none
+
+pub live draft = @held?.draft else game.my_layout
+pub live garden = if @is_at_work { @draft.garden() } else { game.level.garden }
+pub live handle: Handle? = if @held is some(held) { held.handle } else { @hovered }
+
+// Another tab may have just removed it.
+pub live selection: Thing? = if @selected is some(index) {
+  game.my_layout.things.get(index)
+} else {
+  none
+}
+
+pub fn set_at_work(is_on: Bool) {
+  let_go()
+  @is_at_work = is_on
+}
+
+pub fn choose(next: Tool) {
+  was_chosen = @tool == next
+  let_go()
+  messages.dismiss()
+  if not was_chosen { @tool = next }
+}
+
+pub fn press(point: Point, leeway: F64) {
+  @flaw = none
+  if @tool is some(tool) {
+    @held = Digging.add(game.my_layout, tool, point)
+  } else if handle_at(game.my_layout, point, leeway, selected: @selected) is some(handle) {
+    @held = Digging.grab(game.my_layout, handle, point, leeway)
+  } else {
+    @selected = none
+  }
+
+  move_to(point, leeway)
+}
+
+pub fn move_to(point: Point, leeway: F64) {
+  if edit @held is some(held) {
+    held.drag_to(point, game.plan)
+    @flaw = held.flaw
+  } else if @tool is none {
+    @hovered = handle_at(game.my_layout, point, leeway, selected: @selected)
+  }
+}
+
+// If a new thing is refused, its tool stays in hand for another try.
+pub fn release() {
+  ended = @held.take() else return
+  game.lay_out(ended.draft)
+  if ended.handle.index < ended.draft.things.size {
+    @selected = ended.handle.index
+    @tool = none
+  }
+}
+
+pub fn leave() { @hovered = none }
+
+pub fn drop() { @held = none }
+
+pub fn let_go() {
+  @tool = none
+  @held = none
+  @selected = none
+  @flaw = none
+  @hovered = none
+}
+
+fn propose(next: Layout) {
+  @held = none
+  messages.dismiss()
+  @flaw = next.flaw_under(game.plan)
+  if @flaw is none { game.lay_out(next) }
+}
+
+pub fn set_allowance(fence_allowance: Int) { propose(Layout { ..game.my_layout, fence_allowance }) }
+
+pub fn change_selected(thing: Thing) {
+  index = @selected else return
+  propose(game.my_layout.with_thing(index, thing))
+}
+
+pub fn remove_selected() {
+  var next = copy game.my_layout
+  _ = next.things.remove(@selected else return)
+  propose(next)
+  if @flaw is none { let_go() }
+}

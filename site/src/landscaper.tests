@@ -1,0 +1,167 @@
+// Laying out My Garden. The figures are the ticket's.
+import test_tabs { BrowserTab, css }
+import ./hands {
+  add, click_at, contents, drag, graze_at_once, open_my_garden, point, start_drag, text_of,
+}
+
+with test_tabs
+
+const at_first =
+  "The stake is at (2.00, 4.00). A Red Emperor bed of radius 0.8 m is at (5.00, 4.00)."
+
+fn start_laying_out() -> BrowserTab {
+  tab = open_my_garden()
+  tab.set_frame_rate(1)
+  tab.click("Lay out")
+  tab
+}
+
+test "beds, walls and a shed are added, and are planted and grazed round" {
+  set_time_limit(120s)
+  tab = start_laying_out()
+  add(tab, "bed", (8500, 6500), (8500, 6500))
+  tab.type("Variety", "White Dream")
+  add(tab, "wall", (3500, 2000), (3500, 6000))
+  add(tab, "shed", (7000, 1000), (9000, 2500))
+  tab.click("Done")
+  expect contents(tab)
+    == at_first
+      + " A White Dream bed of radius 0.5 m is at (8.50, 6.50)."
+      + " A wall runs from (3.50, 2.00) to (3.50, 6.00)."
+      + " The shed runs from (7.00, 1.00) to (9.00, 2.50)."
+
+  tab.type("Rope", "4400")
+  graze_at_once(tab)
+  expect text_of(tab, "#score, .losses li") == "Lawn mown 52% | Red Emperor 2 of 19"
+  tab.click("Try again")
+  tab.type("Rope", "4200")
+  graze_at_once(tab)
+  expect text_of(tab, "#score, h3, #tufts")
+    == "Lawn mown (best 49%) 49% | Ready to send | 903 eaten + 934 standing = 1,837 tufts"
+}
+
+test "another allowance has its own best score, and Undo brings the first back after a reload" {
+  set_time_limit(120s)
+  tab = open_my_garden()
+  graze_at_once(tab)
+  for button in ["Try again", "Lay out", "More fences"] { tab.click(button) }
+  expect text_of(tab, "#score, #allowance") == "Lawn in reach 16% | 3"
+  tab.reload()
+  expect text_of(tab, "#score, #fences-left") == "Lawn in reach 16% | 3 of 3"
+  tab.click("Undo")
+  expect text_of(tab, "#score, #fences-left") == "Lawn in reach (best 16%) 16% | 2 of 2"
+}
+
+fn expect_refused(tab: BrowserTab, reason: Str) {
+  expect text_of(tab, ".hint .objection") == reason
+  expect contents(tab) == at_first and tab.is_disabled("Undo")
+}
+
+test "an edit that breaks a limit is refused with the reason, and adds no step" {
+  set_time_limit(120s)
+  tab = start_laying_out()
+  click_at(tab, 5000, 4000)
+  tab.click("Remove")
+  expect_refused(tab, "A garden has one to six beds.")
+
+  start_drag(tab, (5000, 4000), (4000, 4000))
+  point(tab, 2000, 4000)
+  tab.pointer_up()
+  expect_refused(tab, "The stake is in the way, and has to stay in the grass.")
+
+  tab.click("Add a wall")
+  start_drag(tab, (4250, 2000), (4250, 3000))
+  point(tab, 4250, 6000)
+  tab.pointer_up()
+  expect_refused(tab, "A bed and a wall can't overlap.")
+}
+
+test "the allowance can't go below the fences that are drawn" {
+  set_time_limit(120s)
+  tab = open_my_garden()
+  drag(tab, (1000, 7000), (3000, 7000))
+  for button in ["Lay out", "Fewer fences", "Fewer fences"] { tab.click(button) }
+  expect text_of(tab, ".hint, #allowance")
+    == "Your plan has more fences than that. Remove one first. | 1"
+  tab.click("Undo")
+  expect text_of(tab, "#allowance") == "2"
+}
+
+test "a bed may be widened until it touches another, or the hedge" {
+  set_time_limit(120s)
+  tab = start_laying_out()
+  add(tab, "bed", (6500, 4000), (6500, 4000))
+  for _ in 0..3 { tab.click("Wider bed") }
+  expect text_of(tab, ".hint, #radius") == "A bed can't overlap another bed. | 0.7 m"
+  add(tab, "bed", (500, 500), (500, 500))
+  tab.click("Wider bed")
+  expect text_of(tab, ".hint, #radius") == "A bed can't overlap the hedge. | 0.5 m"
+  for _ in 0..4 { tab.click("Undo") }
+  expect contents(tab) == at_first and tab.is_disabled("Undo")
+}
+
+test "a wall is drawn, swung, moved and removed by keys alone" {
+  set_time_limit(120s)
+  tab = start_laying_out()
+  tab.press_in("Add a wall", "enter")
+  cases: List<(Text, Text)> = [
+    ("shift+up enter shift+up enter", " A wall runs from (2.00, 2.00) to (2.00, 3.00)."),
+    ("enter shift+left shift+down enter", " A wall runs from (1.00, 3.00) to (2.00, 3.00)."),
+    ("right right enter up enter", " A wall runs from (1.00, 2.75) to (2.00, 2.75)."),
+    ("enter up escape", " A wall runs from (1.00, 2.75) to (2.00, 2.75)."),
+    ("down enter enter delete", ""),
+  ]
+  for (keys, wall) in cases {
+    for key in keys.split(' ') { tab.press(key) }
+    expect contents(tab) == at_first + wall
+  }
+}
+
+test "she isn't let loose while it's laid out, and leaving the garden ends that" {
+  set_time_limit(120s)
+  tab = start_laying_out()
+  tab.press("g")
+  expect tab.is_visible("Done") and not tab.is_visible("Skip to the end")
+  tab.click("The Avenue")
+  expect tab.is_visible("Let her graze")
+    and not tab.is_visible("Lay out")
+    and not tab.is_visible("Done")
+}
+
+test "a grazing keeps its layout, and scores there, though another tab changes it" {
+  set_time_limit(120s)
+  (first, second) = (open_my_garden(), open_my_garden())
+  for tab in [first, second] { tab.set_frame_rate(1) }
+  first.click("Let her graze")
+  second.click("Lay out")
+  click_at(second, 5000, 4000)
+  second.click("Wider bed")
+  first.click("Skip to the end")
+  expect text_of(first, "#tufts") == "315 eaten + 1,635 standing = 1,950 tufts"
+  expect contents(first) == at_first
+
+  first.click("Try again")
+  for tab in [first, second] {
+    expect contents(tab) == at_first.replace("0.8", "0.9") and text_of(tab, "#score small") == ""
+  }
+
+  first.click("Undo")
+  for tab in [first, second] {
+    expect contents(tab) == at_first and text_of(tab, "#score small") == "(best 16%)"
+  }
+}
+
+test "another tab's edit ends a drag, which can't then bring the old layout back" {
+  set_time_limit(120s)
+  tab = start_laying_out()
+  start_drag(tab, (5000, 4000), (6000, 4000))
+  tab.store(
+    :local,
+    "drafts",
+    `{"mine":{"earlier":[],"current":"2,ballerina-8000-4000-500:2000-2000-4000","later":[]}}`,
+  )
+  tab.pointer_up()
+  expect contents(tab)
+    == "The stake is at (2.00, 4.00). A Ballerina bed of radius 0.5 m is at (8.00, 4.00)."
+  expect not tab.is_visible("Remove")
+}
