@@ -68,6 +68,7 @@ pub view Board() {
       seconds = if pasture.prefers_stillness() { 0.0 } else { now / 1000.0 }
       if staging.measure is some(tape) { tape.paint_line(pen) }
       paint_scene(pen, staging.current, seconds)
+      if staging.marks is some(chalk) { chalk.paint(pen) }
       if staging.measure is some(tape) { tape.paint_ring(pen) }
     }
   }

@@ -20,6 +20,10 @@ pub view Help(on.close) {
         </li>
       </ul>
       <p>
+        <b>"Challenge a friend. "</b> "In My Garden, press Lay out to add beds, walls and a shed. "
+        "Then find a plan that spares the tulips, and copy a link."
+      </p>
+      <p>
         "With a keyboard, tab to the garden and point with the arrow keys. Enter picks something up "
         "or starts a fence, and Enter again puts it down."
       </p>

@@ -1,7 +1,8 @@
 // Laying out My Garden. The figures are the ticket's.
-import test_tabs { BrowserTab, css }
+import test_tabs { BrowserTab, css, wait }
 import ./hands {
-  add, click_at, contents, drag, graze_at_once, open_my_garden, point, start_drag, text_of,
+  add, click_at, color_of, contents, drag, graze_at_once, is_shaded, open_my_garden, pixel_of,
+  point, start_drag, text_of,
 }
 
 with test_tabs
@@ -115,6 +116,59 @@ test "a wall is drawn, swung, moved and removed by keys alone" {
     for key in keys.split(' ') { tab.press(key) }
     expect contents(tab) == at_first + wall
   }
+}
+
+const soil = (95, 63, 41)
+const yellow = (255, 217, 59)
+const red = (255, 75, 62)
+
+fn rgb_at(tab: BrowserTab, layer: Str, x: Int, y: Int) -> (Int, Int, Int) {
+  wait(1s)
+  color = color_of(tab, layer, x, y)
+  (color.r, color.g, color.b)
+}
+
+test "the picture follows a drag, and shows in red where a thing can't go" {
+  set_time_limit(120s)
+  tab = start_laying_out()
+  start_drag(tab, (5000, 4000), (7000, 6000))
+  expect rgb_at(tab, "#ground", 7000, 6000) == soil and rgb_at(tab, "#ground", 5000, 4000) != soil
+  expect rgb_at(tab, "#scene", 7000, 6800) == yellow
+  point(tab, 2000, 4000)
+  expect rgb_at(tab, "#ground", 5000, 4000) == soil and rgb_at(tab, "#scene", 2000, 4800) == red
+  tab.pointer_up()
+  expect rgb_at(tab, "#scene", 5000, 4800) == yellow
+
+  expect is_shaded(tab, 2000, 5500)
+  add(tab, "wall", (0, 5000), (4000, 5000))
+  expect not is_shaded(tab, 2000, 5500)
+  tab.click("Done")
+  expect rgb_at(tab, "#scene", 1000, 5000) != yellow
+    and color_of(tab, "#scene", 1000, 5000).a == 255
+}
+
+fn touch(tab: BrowserTab, from: (Int, Int), to: (Int, Int)) {
+  (start, end) = (pixel_of(tab, from.0, from.1), pixel_of(tab, to.0, to.1))
+  tab.finger_down(css(".board"), start.0, start.1)
+  tab.finger_move(css(".board"), end.0, end.1)
+  tab.finger_up()
+}
+
+test "on a phone, a finger lays it out, with the controls on the screen" {
+  set_time_limit(120s)
+  tab = start_laying_out()
+  tab.resize(390, 800)
+  tab.tap("Add a shed")
+  touch(tab, (7000, 1000), (8000, 2000))
+  touch(tab, (7500, 1500), (8500, 1500))
+  touch(tab, (9000, 2000), (10_000, 3000))
+  touch(tab, (5000, 4000), (5000, 4000))
+  tab.tap("Narrower bed")
+  expect contents(tab)
+    == at_first.replace("0.8", "0.7") + " The shed runs from (8.00, 1.00) to (10.00, 3.00)."
+  done = tab.bounding_box("Done")
+  expect tab.bounding_box(css("#name")).y >= 0.0 and done.y + done.height <= 800.0
+  expect not tab.overflows_horizontally(css("html"))
 }
 
 test "she isn't let loose while it's laid out, and leaving the garden ends that" {

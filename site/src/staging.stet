@@ -1,10 +1,12 @@
 // What stands in the garden at this moment.
 import ./editor
 import ./landscaper
+import ./paint/chalk { Chalk }
 import ./paint/goat { Goat }
 import ./paint/scene { Scene }
 import ./paint/tape { Tape }
 import ./pasture
+import ./rules/digging { handles_of }
 import ./rules/grazing { Grazing }
 import ./rules/lawn { is_tuft }
 import ./survey
@@ -14,6 +16,16 @@ pub live current = if pasture.outing is some(outing) { grazing_scene(outing) } e
 pub live measure: Tape? = if pasture.phase == :planning and editor.pointed_peg is some(peg) {
   is_measuring = editor.held is none and editor.grip == :grass
   Tape { peg, way: if is_measuring { survey.tether.way_to(peg) } else { none } }
+} else {
+  none
+}
+
+pub live marks: Chalk? = if landscaper.is_at_work {
+  Chalk {
+    handles: handles_of(landscaper.draft),
+    outlined: if landscaper.held is some(held) { held.wanted } else { landscaper.selection },
+    is_refused: landscaper.held?.flaw is not none,
+  }
 } else {
   none
 }

@@ -76,7 +76,14 @@ pub fn paint_stones(pen: Pen, grain: F64) {
 }
 
 // Its foot is its front left corner. The roof stays over its own ground, and so hides no grass.
+// One that's too small for the door and the window is a larger one, scaled down.
 pub fn paint_shed(pen: Pen, width: F64, depth: F64) {
+  scale = min(min(width / 180.0, depth / 150.0), 1.0)
+  pen.scale(scale, scale)
+  paint_roomy_shed(pen, width / scale, depth / scale)
+}
+
+fn paint_roomy_shed(pen: Pen, width: F64, depth: F64) {
   eaves = 78.0
   block(pen, 0.0, 10.0 - depth, width + 10.0, depth, shadow)
   block(pen, 0.0, -eaves, width, eaves, "#6fa3ad")
