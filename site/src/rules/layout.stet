@@ -203,7 +203,8 @@ pub fn Layout.garden(self) -> Garden {
   garden
 }
 
-// The pegs are tried from the top left, so a tie goes to the topmost and then the leftmost.
+// The pegs are tried from the top left, so a tie goes to the topmost and then the leftmost. Of the
+// 1209 inside the hedge, a bed covers at most 113, a wall 50 and the shed 169, so some are left.
 pub fn Layout.opening_plan(self) -> Plan {
   garden = @garden()
   var best: Point? = none
@@ -216,8 +217,5 @@ pub fn Layout.opening_plan(self) -> Plan {
     }
   }
 
-  Plan {
-    stake: best else panic("a layout is only ever used with a stake in its grass"),
-    rope: opening_rope,
-  }
+  Plan { stake: best else panic("a layout always leaves some grass"), rope: opening_rope }
 }
