@@ -59,10 +59,10 @@ test "on a phone, the garden and the main button are on the screen together" {
 
 test "on a phone, each garden's name is on the screen along with them" {
   set_time_limit(120s)
-  tab = open_garden()
+  tab = open_garden(address: "/#friend:2,red_emperor-5000-4000-800:2000-2000-4000")
   tab.resize(390, 800)
   tab.set_frame_rate(1)
-  for title in levels.all.map(level => level.title) + ["My Garden"] {
+  for title in levels.all.map(level => level.title) + ["My Garden", "A Friend's Garden"] {
     tab.click(role(:button, title))
     (name, button) = (tab.bounding_box(css("#name")), tab.bounding_box("Let her graze"))
     expect tab.texts(css("#name")) == [title] and tab.is_visible(css("#name"))

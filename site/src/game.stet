@@ -6,6 +6,7 @@ import ./rules/entry { Entry }
 import ./rules/homemade { my_garden, my_id }
 import ./rules/layout { Layout }
 import ./rules/levels { Level }
+import ./rules/links { Link }
 import ./rules/plan { Plan }
 import ./rules/report { Report }
 import ./rules/saves { entry_in, layout_in, score_key, steps_key, write_step }
@@ -22,11 +23,22 @@ live last_visited = storage.slot<Text>("garden", "")
 live saved_drafts = storage.slot("drafts", SavedDrafts(Map()))
 live best_percents = storage.slot("best", BestPercents(Map()))
 
+// A Friend's Garden is saved as a link to it, and is checked like one when it's read.
+live friends_link = storage.slot<Text>("friend", "")
+
 // Earlier versions of the page saved a plan by itself. It's read until its garden is next edited.
 live older_plans = storage.slot("plans", SavedPlans(Map()))
 
 pub live my_layout = layout_in(@saved_drafts.value.value.get(my_id)?.current else "")
-live saved_levels = levels.all + [my_garden(@my_layout)]
+
+live friends_levels: List<Level> = if Link.parse(@friends_link.value) is some(link)
+    and link.level.maker is :friend(_) {
+  [link.level]
+} else {
+  []
+}
+
+live saved_levels = levels.all + [my_garden(@my_layout)] + @friends_levels
 
 fn saved_level(id: Str) -> Level {
   @saved_levels.first_where(it => it.id == id) else levels.all[0]
@@ -61,10 +73,13 @@ pub fn catch_up() {
 }
 
 pub fn open(next: Level) {
-  if next.id == @level.id { return }
+  if next.id != @level.id { @last_visited.set(next.id) }
   @level = next
   catch_up()
-  @last_visited.set(next.id)
+}
+
+pub fn keep_friends_garden(sent: Level) {
+  @friends_link.set(Link { level: sent, plan: none }.write())
 }
 
 // An edit that `amends` the last one is undone along with it.

@@ -1,18 +1,23 @@
-// Links to a plan, which end in something like #cottage:4000-2750-4000.
+// Links to a plan or a garden, which end in something like #cottage:4000-2750-4000.
 import browser
 import router
 import ./editor
 import ./game
 import ./messages
 import ./pasture
-import ./rules/levels
-import ./rules/notation
+import ./rules/homemade { least_to_send }
+import ./rules/links { Link }
 
 pub action copy_link() {
   skip if running
 
+  link = Link.from(game.level, game.plan) else {
+    messages.show("Mow at least {least_to_send}% and spare every tulip first.", is_error: true)
+    return
+  }
+
   page = window.location.origin + window.location.pathname
-  if await Clipboard.write("{page}#{game.level.id}:{notation.write(game.plan)}") {
+  if await Clipboard.write("{page}#{link.write()}") {
     messages.show("Copied a link to this plan.")
   } else {
     messages.show("This browser wouldn't copy the link.", is_error: true)
@@ -23,14 +28,22 @@ task follow_link {
   restart on router.fragment()
 
   if router.fragment().is_empty() { return }
-  (id, text) = router.fragment().cut(':')
-  if levels.find(id) is some(level) and notation.parse(text else "", level) is some(plan) {
-    pasture.move_to(level)
-    editor.borrow(plan, "This plan came from a link.")
+  if Link.parse(router.fragment()) is some(link) {
+    open(link)
   } else {
     messages.show("The goat seems to have chewed that link.", is_error: true)
   }
 
   // Otherwise a reload would put the link's plan over whatever has been made of it since.
   router.replace("/")
+}
+
+fn open(link: Link) {
+  if link.level.maker is :friend(_) { game.keep_friends_garden(link.level) }
+  pasture.move_to(link.level)
+  if link.plan is some(plan) {
+    editor.borrow(plan, "This plan came from a link.")
+  } else {
+    messages.show("This garden came from a link. Can you match your friend's plan?")
+  }
 }
