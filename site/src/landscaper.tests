@@ -219,3 +219,10 @@ test "another tab's edit ends a drag, which can't then bring the old layout back
     == "The stake is at (2.00, 4.00). A Ballerina bed of radius 0.5 m is at (8.00, 4.00)."
   expect not tab.is_visible("Remove")
 }
+
+test "random use doesn't break the page while it's laid out" {
+  set_time_limit(120s)
+  tab = start_laying_out()
+  add(tab, "wall", (3500, 2000), (3500, 6000))
+  tab.run_random_steps(40)
+}

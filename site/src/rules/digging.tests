@@ -59,6 +59,20 @@ test "a shaky click, or a drag that ends where it began, changes nothing" {
   expect dragged(yard, none, [end, (3000, 1000), end]).draft == yard
 }
 
+type Spot = Int where -4 <= it <= 44
+
+test "no run of drags makes a layout that breaks its limits or the plan's" (
+  drags: List<(Tool?, [(Spot, Spot); 3])>,
+) {
+  var layout = yard
+  for (tool, spots) in drags {
+    path = spots.map(((x, y)) => (x * 249, y * 201))
+    if tool is none and handle_at(layout, Point(path[0].0, path[0].1), 900.0) is none { continue }
+    layout = dragged(layout, tool, path, leeway: 900.0).draft
+    expect layout.flaw_under(opening) is none
+  }
+}
+
 test "a shared end belongs to the selected wall, or else to the newer" {
   joined = first_with([wall(1000, 1000, 2000, 1000), wall(2000, 1000, 3000, 1000)])
   expect handle_at(joined, Point(2000, 1000), 200.0)?.index == 2

@@ -1,0 +1,128 @@
+// Random visits to My Garden and A Friend's Garden in two tabs, compared with a list of the steps
+// that each has had, and of the best score on each layout.
+import random
+import test_tabs { BrowserTab, css }
+import ./hands { graze_at_once, is_borrowed, open_garden, text_of }
+
+with test_tabs
+
+// These layouts differ only in their allowance. So My Garden often has the same one as the friend's
+// garden, and often comes back to one that it has had.
+type Step { allowance: Int, rope: Int = 2000, is_borrowed: Bool = false }
+type Trail { steps: List<Step>, at: Int = 0 }
+
+type Move =
+  | lay_out
+  | shorten
+  | start_over
+  | link
+  | reply
+  | graze
+  | undo
+  | redo
+  | change_garden
+  | reload
+
+type Model {
+  // A garden goes by the allowance that it was sent with, and My Garden by none.
+  trails: Map<Int?, Trail> = Map(),
+  bests: Map<(Bool, Int), Int> = Map(),
+  sent: Int = 2,
+}
+
+fn link_to(allowance: Int) -> Text {
+  "/#friend:{allowance},red_emperor-5000-4000-800:2000-2000-4000"
+}
+
+fn is_in_mine(tab: BrowserTab) -> Bool { text_of(tab, "h2") == "My Garden" }
+
+fn Model.garden_on(self, tab: BrowserTab) -> Int? {
+  if is_in_mine(tab) { none } else { @sent }
+}
+
+fn Trail.add(edit self, step: Step) {
+  if step == @steps[@at] { return }
+  @steps.truncate(@at + 1)
+  @steps.push(step)
+  @at += 1
+}
+
+fn Model.make(edit self, move: Move, tab: BrowserTab) {
+  if move == :lay_out { tab.click("My Garden") }
+  if move is :link | :reply {
+    @sent = 5 - @sent
+    tab.visit(link_to(@sent) + (if move == :reply { ":2200-2000-4000" } else { "" }))
+  }
+
+  garden = @garden_on(tab)
+  edit trail = @trails.get_or_insert(garden, Trail { steps: [] })
+  step = copy trail.steps[trail.at]
+  match move {
+    :link => {}
+    :reply => if step.rope != 2200 { trail.add(Step { ..step, rope: 2200, is_borrowed: true }) }
+    :lay_out => {
+      change = if step.allowance == 2 { "More fences" } else { "Fewer fences" }
+      for button in ["Lay out", change, "Done"] { tab.click(button) }
+      trail.add(Step { ..step, allowance: 5 - step.allowance })
+    }
+
+    // Escape ends the run of changes to the rope. The first press may only close a tooltip.
+    :shorten => {
+      for key in ["[", "escape", "escape"] { tab.press(key) }
+      trail.add(Step { ..step, rope: step.rope - 100 })
+    }
+    :start_over => {
+      tab.click("Start this garden over")
+      trail.add(Step { allowance: step.allowance })
+    }
+    :undo => {
+      tab.press("ctrl+z")
+      trail.at = max(trail.at - 1, 0)
+    }
+    :redo => {
+      tab.press("ctrl+shift+z")
+      trail.at = min(trail.at + 1, trail.steps.size - 1)
+    }
+    :graze => {
+      graze_at_once(tab)
+      percent =
+        text_of(tab, "#score b").replace("%", "").to_int() else panic("there's no percentage")
+      layout = (garden is none, step.allowance)
+      if not step.is_borrowed { @bests[layout] = max(percent, @bests.get(layout) else 0) }
+      tab.click("Try again")
+    }
+    :change_garden => tab.click(css("nav button:nth-child({if garden is none { 10 } else { 9 }})"))
+    :reload => tab.reload()
+  }
+}
+
+fn Model.expect_on(self, tab: BrowserTab) {
+  garden = @garden_on(tab)
+  trail = @trails.get(garden) else panic("there's no such garden")
+  step = trail.steps[trail.at]
+  expect text_of(tab, "#fences-left") == "{step.allowance} of {step.allowance}"
+  expect tab.value("Rope") == "{step.rope}" and is_borrowed(tab) == step.is_borrowed
+  best = @bests.get((garden is none, step.allowance))
+  expect text_of(tab, "#score small") == (best.map(percent => "(best {percent}%)") else "")
+  expect tab.is_enabled("Undo") == (trail.at > 0)
+  expect tab.is_enabled("Redo") == (trail.at < trail.steps.size - 1)
+}
+
+test "each layout keeps its own steps and best score in both tabs, and no link changes My Garden" {
+  set_time_limit(240s)
+  var rng = random.new(u64(each(0..3))), model = Model {}
+  for garden in [none, some(2), some(3)] {
+    model.trails[garden] = Trail { steps: [Step { allowance: garden else 2 }] }
+  }
+
+  tabs = [open_garden(address: link_to(model.sent)), open_garden()]
+  tabs[1].click("My Garden")
+  var moves = Move.all.flat_map(move => [move, move]) + [:graze, :graze, :lay_out]
+  rng.shuffle(edit moves)
+  for move in moves {
+    tab = tabs[rng.below(tabs.size)]
+    tab.set_frame_rate(1)
+    model.make(move, tab)
+    for either in tabs { model.expect_on(either) }
+  }
+}
