@@ -108,6 +108,25 @@ pub spec fn meet(a: Segment, b: Segment, s: Int, t: Int, n: Int) -> Bool {
     and a.from.y * (n - s) + a.to.y * s == b.from.y * (n - t) + b.to.y * t
 }
 
+// If a line is taken not to come within reach of a point, then nor does the spot s/n along it.
+pub proof fn no_spot_is_nearer(wall: Segment, reach: Coordinate, point: Point, s: Int, n: Int) {
+  require not wall.comes_within(reach, point) and n > 0 and 0 <= s <= n
+
+  spec across = (wall.from.x - point.x) * n + (wall.to.x - wall.from.x) * s
+  spec down = (wall.from.y - point.y) * n + (wall.to.y - wall.from.y) * s
+  claim across * across + down * down >= reach * reach * n * n
+
+  (x, y) = (wall.from.x - point.x, wall.from.y - point.y)
+  (dx, dy) = (wall.to.x - wall.from.x, wall.to.y - wall.from.y)
+  if x * dx + y * dy >= 0 {
+    heading_away(x, y, dx, dy, s, n, reach * reach)
+  } else if (x + dx) * dx + (y + dy) * dy <= 0 {
+    heading_away(x + dx, y + dy, -dx, -dy, n - s, n, reach * reach)
+  } else {
+    passing_by(x, y, dx, dy, s, n, reach * reach)
+  }
+}
+
 // `touches` misses nothing, even where a rope would meet a fence between two whole millimeters.
 pub proof fn a_shared_point_is_a_touch(rope: Segment, fence: Segment, s: Int, t: Int, n: Int) {
   require meet(rope, fence, s, t, n)

@@ -73,7 +73,7 @@ pub spec fn is_sound(layout: Layout) -> Bool {
     }
 }
 
-spec fn can_stand(thing: Thing) -> Bool {
+pub spec fn can_stand(thing: Thing) -> Bool {
   match thing {
     :bed(bed) => is_on_grid(bed.center)
       and 500 <= bed.radius <= 1500
@@ -106,6 +106,10 @@ spec fn is_clear_of(thing: Thing, other: Thing) -> Bool {
   }
 }
 
+pub spec fn are_alike(a: Layout, b: Layout) -> Bool {
+  a.fence_allowance == b.fence_allowance and is_permutation(a.things, b.things)
+}
+
 // Which of the limits this layout breaks, if it breaks any.
 pub fn Layout.flaw(self) -> Flaw? {
   claim (result is none) == is_sound(self)
@@ -114,12 +118,20 @@ pub fn Layout.flaw(self) -> Flaw? {
   if @things.count(thing => thing is :wall(_)) > most_walls { return :wall_count }
   if @things.count(thing => thing is :shed(_)) > 1 { return :shed_count }
   if not (0 <= @fence_allowance <= most_fences) { return :allowance }
-  for thing in @things {
+  for i, thing in @things {
+    invariant every done in 0..i { can_stand(@things[done]) }
+
     if thing.flaw() is some(flaw) { return flaw }
   }
 
   for i, thing in @things {
+    invariant every done in 0..i {
+      every j in 0..@things.size { done == j or is_clear_of(@things[done], @things[j]) }
+    }
+
     for j, other in @things {
+      invariant every done in 0..j { i == done or is_clear_of(thing, @things[done]) }
+
       if i != j and clash(thing, other) is some(flaw) { return flaw }
     }
   }
@@ -155,6 +167,7 @@ fn Thing.flaw(self) -> Flaw? {
 
 // Each pair is tried both ways round, so this has only one of them.
 fn clash(thing: Thing, other: Thing) -> Flaw? {
+  proved require can_stand(other)
   claim (result is none) == is_clear_of(thing, other)
 
   match (thing, other) {

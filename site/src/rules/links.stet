@@ -40,6 +40,7 @@ pub fn Link.parse(text: Str) -> Link? {
     }
   }
 
+  claim if result is some(link) { link.level.id != "mine" and not link.level.id.has(':') }
   claim if result is some(link) and link.plan is some(plan) {
     keeps_limits(plan, link.level.garden, link.level.fence_allowance)
   }

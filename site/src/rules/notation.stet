@@ -2,9 +2,13 @@
 import ./entry { Entry }
 import ./geometry { Coordinate, Point, line }
 import ./lawn { Variety }
-import ./layout { Layout, RoundBed, Thing, is_sound, shed_between, wall_between }
+import ./layout {
+  Layout, RoundBed, Thing, are_alike, can_stand, is_sound, shed_between, wall_between,
+}
 import ./levels { Level }
 import ./plan { Plan, RopeLength, keeps_limits }
+
+part proofs/notation
 
 pub fn write(plan: Plan) -> Text {
   claim result.size > 0 and result[0].is_digit()
@@ -43,8 +47,19 @@ pub fn write_layout(layout: Layout) -> Text {
 }
 
 // Two layouts have the same name if they differ only in the order of their things.
-pub fn name_of(layout: Layout) -> Text {
-  write_layout(Layout { ..layout, things: layout.things.sorted_by(write_thing) })
+pub fn name_of(layout: Layout) -> Text { write_layout(in_order(layout)) }
+
+fn in_order(layout: Layout) -> Layout {
+  claim are_alike(result, layout)
+
+  Layout { ..layout, things: layout.things.sorted_by(write_thing) }
+}
+
+pub proof fn a_name_has_one_layout(a: Layout, b: Layout) {
+  require is_sound(a) and is_sound(b)
+  claim if name_of(a) == name_of(b) { are_alike(a, b) }
+
+  a_text_has_one_layout(in_order(a), in_order(b))
 }
 
 fn write_thing(thing: Thing) -> Text {

@@ -82,3 +82,31 @@ proof fn an_end_is_on_the_other(a: Segment, b: Segment) {
   require b.side_of(a.from) == 0 and b.side_of(a.to) == 0
   claim is_on(b.from, a) or is_on(b.to, a) or is_on(a.from, b)
 }
+
+// These two are about a line that starts at (x, y) and runs by (dx, dy), and how near it gets to
+// (0, 0). `least` is the square of a distance.
+spec fn keeps_off(x: Int, y: Int, dx: Int, dy: Int, s: Int, n: Int, least: Int) -> Bool {
+  (x * n + dx * s) * (x * n + dx * s) + (y * n + dy * s) * (y * n + dy * s) >= least * n * n
+}
+
+proof fn heading_away(x: Int, y: Int, dx: Int, dy: Int, s: Int, n: Int, least: Int) {
+  require s >= 0 and n > 0 and x * dx + y * dy >= 0 and x * x + y * y >= least
+  claim keeps_off(x, y, dx, dy, s, n, least)
+
+  prove (x * x + y * y) * (n * n) >= least * (n * n)
+  prove (x * dx + y * dy) * (s * n) >= 0
+  prove (dx * s) * (dx * s) + (dy * s) * (dy * s) >= 0
+}
+
+proof fn passing_by(x: Int, y: Int, dx: Int, dy: Int, s: Int, n: Int, least: Int) {
+  require dx * dx + dy * dy > 0
+  require (dy * x - dx * y) * (dy * x - dx * y) >= least * (dx * dx + dy * dy)
+  claim keeps_off(x, y, dx, dy, s, n, least)
+
+  (across, down, square) = (x * n + dx * s, y * n + dy * s, dx * dx + dy * dy)
+  (aside, along) = (dy * x - dx * y, across * dx + down * dy)
+  prove (across * across + down * down) * square == aside * aside * (n * n) + along * along
+  prove aside * aside * (n * n) >= least * square * (n * n)
+  prove along * along >= 0
+  prove (across * across + down * down) * square >= least * n * n * square
+}
