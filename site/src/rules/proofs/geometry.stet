@@ -92,10 +92,6 @@ spec fn keeps_off(x: Int, y: Int, dx: Int, dy: Int, s: Int, n: Int, least: Int) 
 proof fn heading_away(x: Int, y: Int, dx: Int, dy: Int, s: Int, n: Int, least: Int) {
   require s >= 0 and n > 0 and x * dx + y * dy >= 0 and x * x + y * y >= least
   claim keeps_off(x, y, dx, dy, s, n, least)
-
-  prove (x * x + y * y) * (n * n) >= least * (n * n)
-  prove (x * dx + y * dy) * (s * n) >= 0
-  prove (dx * s) * (dx * s) + (dy * s) * (dy * s) >= 0
 }
 
 proof fn passing_by(x: Int, y: Int, dx: Int, dy: Int, s: Int, n: Int, least: Int) {
@@ -105,8 +101,9 @@ proof fn passing_by(x: Int, y: Int, dx: Int, dy: Int, s: Int, n: Int, least: Int
 
   (across, down, square) = (x * n + dx * s, y * n + dy * s, dx * dx + dy * dy)
   (aside, along) = (dy * x - dx * y, across * dx + down * dy)
+
+  // This is Pythagoras: the distance has a part that's aside from the line, and a part along it.
   prove (across * across + down * down) * square == aside * aside * (n * n) + along * along
   prove aside * aside * (n * n) >= least * square * (n * n)
   prove along * along >= 0
-  prove (across * across + down * down) * square >= least * n * n * square
 }

@@ -36,10 +36,7 @@ proof fn a_list_splits_back(texts: [Text]) {
   claim parts.size == texts.size and every i in 0..texts.size { parts[i] == texts[i] }
 
   last = texts.size - 1
-  if last > 0 {
-    a_list_splits_back(texts[..last])
-    parts_join(texts[..last].join(","), ',', texts[last])
-  }
+  if last > 0 { a_list_splits_back(texts[..last]) }
 }
 
 proof fn a_text_has_one_thing(a: Thing, b: Thing) {
@@ -78,10 +75,6 @@ proof fn a_thing_splits_back(thing: Thing) {
 proof fn three_numbers(word: Str, a: Size, b: Size, c: Size) {
   require not word.has('-')
   claim says("{word}-{a}-{b}-{c}", word, [a, b, c])
-
-  one_more(word, word, [], a)
-  one_more("{word}-{a}", word, [a], b)
-  one_more("{word}-{a}-{b}", word, [a, b], c)
 }
 
 proof fn four_numbers(word: Str, a: Size, b: Size, c: Size, d: Size) {
@@ -89,12 +82,4 @@ proof fn four_numbers(word: Str, a: Size, b: Size, c: Size, d: Size) {
   claim says("{word}-{a}-{b}-{c}-{d}", word, [a, b, c, d])
 
   three_numbers(word, a, b, c)
-  one_more("{word}-{a}-{b}-{c}", word, [a, b, c], d)
-}
-
-proof fn one_more(text: [u8], word: [u8], numbers: [Int], next: Size) {
-  require says(text, word, numbers)
-  claim says(text + ['-'] + signed_decimal(next), word, numbers + [next])
-
-  parts_join(text, '-', signed_decimal(next))
 }
