@@ -4,6 +4,7 @@ import ./game
 import ./messages
 import ./rules/digging { Digging, Handle, Tool, handle_at }
 import ./rules/geometry { Point }
+import ./rules/homemade { my_garden }
 import ./rules/layout { Flaw, Layout, Thing }
 
 pub var is_at_work = false
@@ -16,7 +17,10 @@ pub var flaw: Flaw? = none
 var hovered: Handle? = none
 
 pub live draft = @held?.draft else game.my_layout
-pub live garden = if @is_at_work { @draft.garden() } else { game.level.garden }
+
+// This is the one on the screen, which may be partway through a drag.
+pub live level = if @is_at_work { my_garden(@draft) } else { game.level }
+pub live garden = @level.garden
 pub live handle: Handle? = if @held is some(held) { held.handle } else { @hovered }
 
 // Another tab may have just removed it.
@@ -39,11 +43,13 @@ pub fn choose(next: Tool) {
 }
 
 pub fn press(point: Point, leeway: F64) {
+  @held = none
   @flaw = none
   if @tool is some(tool) {
     @held = Digging.add(game.my_layout, tool, point)
   } else if handle_at(game.my_layout, point, leeway, selected: @selected) is some(handle) {
     @held = Digging.grab(game.my_layout, handle, point, leeway)
+    @selected = handle.index
   } else {
     @selected = none
   }

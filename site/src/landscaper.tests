@@ -53,6 +53,28 @@ test "another allowance has its own best score, and Undo brings the first back a
   expect text_of(tab, "#score, #fences-left") == "Lawn in reach (best 16%) 16% | 2 of 2"
 }
 
+test "a best score is out of sight while a drag shows another layout" {
+  set_time_limit(120s)
+  tab = open_my_garden()
+  graze_at_once(tab)
+  for button in ["Try again", "Lay out"] { tab.click(button) }
+  start_drag(tab, (5000, 4000), (6000, 4000))
+  expect text_of(tab, "#score small") == ""
+  point(tab, 5000, 4000)
+  expect text_of(tab, "#score small") == "(best 16%)"
+}
+
+test "what's held is what's selected, so Delete can't remove something else" {
+  set_time_limit(120s)
+  tab = start_laying_out()
+  add(tab, "wall", (1000, 1000), (3000, 1000))
+  click_at(tab, 5000, 4000)
+  start_drag(tab, (2000, 1000), (2000, 2000))
+  tab.press("delete")
+  tab.pointer_up()
+  expect contents(tab) == at_first
+}
+
 fn expect_refused(tab: BrowserTab, reason: Str) {
   expect text_of(tab, ".hint .objection") == reason
   expect contents(tab) == at_first and tab.is_disabled("Undo")

@@ -1,5 +1,6 @@
 // How much of the lawn is mown, beside what each rosette takes.
 import ./game
+import ./landscaper
 import ./pasture
 import ./rules/homemade { least_to_send }
 import ./rules/report { Rosette }
@@ -12,7 +13,7 @@ pub view Meter() {
       <span>
         if pasture.phase == :planning { "Lawn in reach " } else { "Lawn mown " }
       </span>
-      if game.best_in(game.level) is some(best) { <small>"(best {best}%) "</small> }
+      if game.best_in(landscaper.level) is some(best) { <small>"(best {best}%) "</small> }
       <b>"{percent}%"</b>
     </p>
     <div class="track" class.spoiled={pasture.tally.tulips_lost() > 0}>
