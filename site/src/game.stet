@@ -1,6 +1,7 @@
 // The garden that's being played and the plan for it, which the browser keeps for the next visit.
 import json { Json }
 import storage
+import ./rules/copying { copy_into }
 import ./rules/drafts { Drafts }
 import ./rules/entry { Entry }
 import ./rules/homemade { my_garden, my_id }
@@ -56,7 +57,7 @@ pub live history = @saved_drafts.value.value.get(steps_key(@level)) else Drafts(
 
 live saved_entry = entry_in(@history.current, @level)
 
-var entry = @saved_entry
+pub var entry = @saved_entry
 pub live plan = @entry.plan
 pub live is_borrowed = @entry.is_borrowed
 pub live is_behind = @level != saved_level(@level.id) or @entry != @saved_entry
@@ -117,6 +118,15 @@ pub fn borrow(other: Plan) -> Bool {
     if next != saved { it.adopt(write_step(next, here), false) }
     next != saved
   })
+}
+
+// Returns false if My Garden already has this layout and this plan.
+pub fn take_copy(layout: Layout, copied: Entry) -> Bool {
+  if @level.maker is not :player(_) or layout.flaw_under(copied.plan) is not none {
+    panic("a bad copy got through")
+  }
+
+  revise((edit it) => copy_into(edit it, layout, copied))
 }
 
 fn vet(next: Plan) {

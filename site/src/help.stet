@@ -21,7 +21,8 @@ pub view Help(on.close) {
       </ul>
       <p>
         <b>"Challenge a friend. "</b> "In My Garden, press Lay out to add beds, walls and a shed. "
-        "Then find a plan that spares the tulips, and copy a link."
+        "Then find a plan that spares the tulips, and copy a link. To answer a friend's "
+        "challenge with a new one, press Copy to My Garden there."
       </p>
       <p>
         "With a keyboard, tab to the garden and point with the arrow keys. Enter picks something up "

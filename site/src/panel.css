@@ -2,3 +2,6 @@
 
 .actions { display: flex; gap: 0.5rem }
 .actions button { flex: 1; height: 2.9rem; font-size: 1.05rem }
+
+/* Its words take two lines, so that it fits beside the main button. */
+.actions .wordy { padding-block: 0; font-size: 0.9rem; line-height: 1.15; white-space: normal }

@@ -6,6 +6,7 @@ import ./landscaper
 import ./meter { Meter }
 import ./pasture
 import ./planner { Planner }
+import ./sharing
 import ./toolbar { Toolbar }
 import ./toolshed { Toolshed }
 import ./verdict { Damage, Verdict }
@@ -25,6 +26,7 @@ pub view Panel() {
     </div>
     <div class="actions" tabindex="-1">
       if pasture.phase == :planning and game.level.maker is :player(_) { <LayOutButton/> }
+      if pasture.phase == :planning and game.level.maker is :friend(_) { <CopyButton/> }
       if not landscaper.is_at_work { <MainButton/> }
       if pasture.rosette is not none and game.level.next() is some(next) {
         <button class="primary" on.click={if is_single(event) { pasture.move_to(next) }}>
@@ -59,6 +61,12 @@ view LayOutButton() {
     } else {
       <Icon name={icons.pencil_ruler}/> "Lay out"
     }
+  </button>
+}
+
+view CopyButton() {
+  <button class="wordy" on.click={if is_single(event) { sharing.copy_to_my_garden() }}>
+    <Icon name={icons.copy_plus}/> "Copy to My Garden"
   </button>
 }
 

@@ -11,16 +11,16 @@ const peek = "Show the gardener's plan"
 const chewed = "The goat seems to have chewed that link."
 
 // landscaper.tests lays this out by hand, and mows 49% of it.
-const yard = "2,red_emperor-5000-4000-800,white_dream-8500-6500-500,wall-3500-2000-3500-6000,shed-7000-1000-9000-2500"
-const yard_link = "/#friend:{yard}:4200-2000-4000"
-const other_link = "/#friend:2,red_emperor-2000-4000-800:4000-7000-4000"
+pub const yard = "2,red_emperor-5000-4000-800,white_dream-8500-6500-500,wall-3500-2000-3500-6000,shed-7000-1000-9000-2500"
+pub const yard_link = "/#friend:{yard}:4200-2000-4000"
+pub const other_link = "/#friend:2,red_emperor-2000-4000-800:4000-7000-4000"
 
-fn link_from(tab: BrowserTab) -> Text {
+pub fn link_from(tab: BrowserTab) -> Text {
   tab.click(copy_link)
   "/#{(tab.copied() else "").cut('#').1 else panic("no link was copied")}"
 }
 
-fn open_as_friend(link: Str) -> BrowserTab {
+pub fn open_as_friend(link: Str) -> BrowserTab {
   tab = open_tab(link, browser: "friend")
   tab.set_frame_rate(1)
   tab
@@ -39,13 +39,13 @@ fn open_as_maker() -> BrowserTab {
   tab
 }
 
-fn targets_on(tab: BrowserTab) -> Text { text_of(tab, ".targets li").replace(" | ", ", ") }
+pub fn targets_on(tab: BrowserTab) -> Text { text_of(tab, ".targets li").replace(" | ", ", ") }
 
-fn best_on(tab: BrowserTab) -> Text {
+pub fn best_on(tab: BrowserTab) -> Text {
   "{tab.name_of(css("nav [aria-pressed=true]"))} {text_of(tab, "#score small")}".trim()
 }
 
-fn win_silver(tab: BrowserTab) {
+pub fn win_silver(tab: BrowserTab) {
   tab.type("Rope", "4000")
   graze_at_once(tab)
   expect text_of(tab, "#score, h3, #tufts")

@@ -1,11 +1,12 @@
-// Links to a plan or a garden, which end in something like #cottage:4000-2750-4000.
+// Links to a plan or a garden, which end in something like #cottage:4000-2750-4000, and copying
+// a garden that came by one.
 import browser
 import router
 import ./editor
 import ./game
 import ./messages
 import ./pasture
-import ./rules/homemade { least_to_send }
+import ./rules/homemade { least_to_send, my_garden }
 import ./rules/links { Link }
 
 pub action copy_link() {
@@ -45,5 +46,15 @@ fn open(link: Link) {
     editor.borrow(plan, "This plan came from a link.")
   } else {
     messages.show("This garden came from a link. Can you match your friend's plan?")
+  }
+}
+
+pub fn copy_to_my_garden() {
+  (:friend(layout), entry) = (copy game.level.maker, copy game.entry) else return
+  pasture.move_to(my_garden(game.my_layout))
+  if game.take_copy(layout, entry) {
+    messages.show("Copied to My Garden. Undo brings your old one back.")
+  } else {
+    messages.show("My Garden already has this.")
   }
 }
