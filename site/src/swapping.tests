@@ -17,6 +17,7 @@ type Move =
   | start_over
   | link
   | reply
+  | copy_over
   | graze
   | undo
   | redo
@@ -47,8 +48,18 @@ fn Trail.add(edit self, step: Step) {
   @at += 1
 }
 
+fn Model.copy_over(edit self, step: Step, tab: BrowserTab) {
+  tab.click("Copy to My Garden")
+  edit mine = @trails.get(none) else panic("there's no My Garden")
+  before = copy mine.steps[mine.at]
+  is_new = (before.allowance, before.rope) != (step.allowance, step.rope)
+  if is_new { mine.add(step) }
+  expect is_in_mine(tab) and tab.is_visible("My Garden already has this.") == not is_new
+}
+
 fn Model.make(edit self, move: Move, tab: BrowserTab) {
   if move == :lay_out { tab.click("My Garden") }
+  if move == :copy_over { tab.click(css("nav button:nth-child(10)")) }
   if move is :link | :reply {
     @sent = 5 - @sent
     tab.visit(link_to(@sent) + (if move == :reply { ":2200-2000-4000" } else { "" }))
@@ -60,6 +71,7 @@ fn Model.make(edit self, move: Move, tab: BrowserTab) {
   match move {
     :link => {}
     :reply => if step.rope != 2200 { trail.add(Step { ..step, rope: 2200, is_borrowed: true }) }
+    :copy_over => @copy_over(step, tab)
     :lay_out => {
       change = if step.allowance == 2 { "More fences" } else { "Fewer fences" }
       for button in ["Lay out", change, "Done"] { tab.click(button) }
@@ -117,7 +129,7 @@ test "each layout keeps its own steps and best score in both tabs, and no link c
 
   tabs = [open_garden(address: link_to(model.sent)), open_garden()]
   tabs[1].click("My Garden")
-  var moves = Move.all.flat_map(move => [move, move]) + [:graze, :graze, :lay_out]
+  var moves = Move.all.flat_map(move => [move, move]) + [:graze, :graze, :lay_out, :copy_over]
   rng.shuffle(edit moves)
   for move in moves {
     tab = tabs[rng.below(tabs.size)]
