@@ -74,3 +74,10 @@ aside p { margin: 0 }
   aside { gap: 0.7rem; padding: 0.7rem 0.9rem }
   aside hgroup { order: 1 }
 }
+
+/* A touch screen's controls are larger, so the gaps give up the room that the main button needs. */
+@media (max-width: 760px) and (pointer: coarse) {
+  main { padding-top: 0.3rem }
+  main > header { margin-bottom: 0.4rem }
+  aside { gap: 0.5rem; padding-top: 0.4rem }
+}

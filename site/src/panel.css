@@ -5,3 +5,8 @@
 
 /* Its words take two lines, so that it fits beside the main button. */
 .actions .wordy { padding-block: 0; font-size: 0.9rem; line-height: 1.15; white-space: normal }
+
+@media (max-width: 760px) and (pointer: coarse) {
+  .stage { gap: 0.3rem; min-height: 12.1rem }
+  .actions button { height: 2.75rem }
+}

@@ -18,3 +18,9 @@
 
 .warning-light.is-on { --tone: var(--tulip) }
 .warning-light b { color: var(--tone) }
+
+@media (max-width: 760px) and (pointer: coarse) {
+  .rope { row-gap: 0 }
+  #borrowed { margin-bottom: -0.3rem }
+  .warning-light { padding-block: 0.3rem }
+}

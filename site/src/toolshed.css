@@ -15,3 +15,8 @@
 
 .line { display: flex; gap: 0.5rem; align-items: center }
 .line > :first-child { flex: 1; min-width: 0 }
+
+/* A bed's two lines are taller here, and have to fit in the same room. */
+@media (max-width: 760px) and (pointer: coarse) {
+  .selection { gap: 0.15rem; padding-block: 0.15rem }
+}
