@@ -3,7 +3,7 @@
 .actions { display: flex; gap: 0.5rem }
 .actions button { flex: 1; height: 2.9rem; font-size: 1.05rem }
 
-/* Its words take two lines, so that it fits beside the main button. */
+/* This has to fit beside the main button, so in a wide font its words take two lines. */
 .actions .wordy { padding-block: 0; font-size: 0.9rem; line-height: 1.15; white-space: normal }
 
 @media (max-width: 760px) and (pointer: coarse) {

@@ -66,7 +66,7 @@ view LayOutButton() {
 
 view CopyButton() {
   <button class="wordy" on.click={if is_single(event) { sharing.copy_to_my_garden() }}>
-    <Icon name={icons.copy_plus}/> "Copy to My Garden"
+    "Copy to My Garden"
   </button>
 }
 
