@@ -2,16 +2,34 @@
 import ./drafts { Drafts }
 import ./entry { Entry }
 import ./homemade { my_garden }
-import ./layout { Layout }
-import ./notation { name_of }
+import ./layout { Layout, are_alike, is_sound }
+import ./notation { a_name_has_one_layout, name_of }
 import ./saves { entry_in, layout_in, write_step }
 
 // A borrowed plan stays borrowed, or a copy would be a way to score with it. Returns false if My
 // Garden already has this layout and this plan, whoever's that is.
 pub fn copy_into(edit mine: Drafts, layout: Layout, entry: Entry) -> Bool {
+  spec had = layout_in(old mine.current)
+  spec had_plan = entry_in(old mine.current, my_garden(had)).plan == entry.plan
+  claim if had == layout and had_plan { not result }
+  claim if not result { identical(mine, old mine) }
+  claim if not result and is_sound(layout) { are_alike(had, layout) and had_plan }
+  claim if result { mine.current == write_step(entry, my_garden(layout)) }
+
+  // One Undo gives back the old step, and all those before it unless there were already 200.
+  claim if result { undone(mine).current == old mine.current }
+  claim if result and old mine.earlier.size < 200 { undone(mine).earlier == old mine.earlier }
+
   saved = layout_in(mine.current)
   has_plan = entry_in(mine.current, my_garden(saved)).plan == entry.plan
+  proof if is_sound(layout) { a_name_has_one_layout(saved, layout) }
   if has_plan and name_of(saved) == name_of(layout) { return false }
   mine.adopt(write_step(entry, my_garden(layout)), false)
   true
+}
+
+spec fn undone(mine: Drafts) -> Drafts {
+  var drafts = mine
+  drafts.undo()
+  drafts
 }

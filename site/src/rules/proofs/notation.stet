@@ -1,4 +1,4 @@
-// Why two layouts are never written alike.
+// Why two layouts are never written alike, and why a layout's text ends at the first colon.
 part of notation
 
 proof fn a_text_has_one_layout(a: Layout, b: Layout) {
@@ -82,4 +82,21 @@ proof fn four_numbers(word: Str, a: Size, b: Size, c: Size, d: Size) {
   claim says("{word}-{a}-{b}-{c}-{d}", word, [a, b, c, d])
 
   three_numbers(word, a, b, c)
+}
+
+pub proof fn a_layout_has_no_colon(layout: Layout) {
+  claim not write_layout(layout).has(':')
+
+  prove every thing in layout.things { not write_thing(thing).has(':') } by { has_no_colon(thing) }
+
+  joining_adds_no_colon(layout.things.map(write_thing))
+}
+
+proof fn has_no_colon(thing: Thing) { claim not write_thing(thing).has(':') }
+
+proof fn joining_adds_no_colon(texts: [Text]) {
+  require every text in texts { not text.has(':') }
+  claim not texts.join(",").has(':')
+
+  if texts.size > 1 { joining_adds_no_colon(texts[..texts.size - 1]) }
 }
