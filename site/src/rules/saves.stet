@@ -3,8 +3,8 @@ import ./entry { Entry }
 import ./layout { Layout, are_alike, first_layout, is_sound }
 import ./levels { Level }
 import ./notation {
-  a_layout_has_no_colon, a_name_has_one_layout, name_of, parse_entry, parse_layout,
-  the_mark_reads_back, write_entry, write_layout,
+  a_layout_has_no_colon, a_name_has_one_layout, name_of, parse_entry, parse_layout, write_entry,
+  write_layout,
 }
 
 pub fn score_key(level: Level) -> Text {
@@ -51,11 +51,7 @@ pub proof fn a_step_keeps_its_mark(entry: Entry, level: Level) {
   spec back = entry_in(write_step(entry, level), level)
   claim back.is_borrowed == entry.is_borrowed or back == Entry { plan: level.opening_plan }
 
-  the_mark_reads_back(entry, level)
-  if level.maker is :player(layout) {
-    a_layout_has_no_colon(layout)
-    cut_join(write_layout(layout), ':', write_entry(entry))
-  }
+  if level.maker is :player(layout) { a_layout_has_no_colon(layout) }
 }
 
 // Text that's damaged gives the layout that My Garden starts with.

@@ -88,15 +88,6 @@ pub proof fn a_layout_has_no_colon(layout: Layout) {
   claim not write_layout(layout).has(':')
 
   prove every thing in layout.things { not write_thing(thing).has(':') } by { has_no_colon(thing) }
-
-  joining_adds_no_colon(layout.things.map(write_thing))
 }
 
 proof fn has_no_colon(thing: Thing) { claim not write_thing(thing).has(':') }
-
-proof fn joining_adds_no_colon(texts: [Text]) {
-  require every text in texts { not text.has(':') }
-  claim not texts.join(",").has(':')
-
-  if texts.size > 1 { joining_adds_no_colon(texts[..texts.size - 1]) }
-}
