@@ -199,3 +199,31 @@ test "a copy can be made and undone when nothing can be saved" {
   tab.click("Undo")
   expect contents(tab) == one_bed
 }
+
+test "the fullest garden is copied over 200 steps, and one Undo gives back the last of them" {
+  set_time_limit(120s)
+  beds = List.filled_by(6, i => "ballerina-{1000 + 1500 * i}-500-500")
+  walls = List.filled_by(6, i => "wall-{1500 * i}-1500-{1500 * i + 2500}-1750")
+  layout = "8,{beds.join(",")},{walls.join(",")},shed-7000-5000-9000-7000"
+  fences = List.filled_by(8, i => "-{1000 + 750 * i}-3000-{1250 + 750 * i}-4750")
+  tab = open_as_friend("/#friend:{layout}:2000-2000-5500:12000-2000-5500{fences.join("")}")
+  steps = List.filled_by(200, i => "\"{layout}:{500 + 100 * (i % 100)}-500-7000\"")
+  current = "\"3,red_emperor-5000-4000-800:borrowed:1100-2000-4000\""
+  tab.store(
+    :local,
+    "drafts",
+    (tab.stored(:local, "drafts") else "").replace(
+      `{"friend:`,
+      `{"mine":{"earlier":[` + steps.join(",") + `],"current":` + current + `,"later":[]},"friend:`,
+    ),
+  )
+
+  friends = contents(tab)
+  tab.click(copy_button)
+  tab.reload()
+  expect text_of(tab, "h2, #rope-length, #fences-left") == "My Garden | 12.0 m | 0 of 8"
+  expect contents(tab) == friends
+  tab.click("Undo")
+  expect text_of(tab, "#rope-length, #fences-left") == "1.1 m | 3 of 3"
+  expect contents(tab) == one_bed and is_borrowed(tab)
+}
