@@ -1,10 +1,19 @@
 // Helpers with which a page test points at the garden and looks at it, in millimeters.
-import test_tabs { BrowserTab, TestColor, css, open_tab, wait }
+import test_tabs { BrowserTab, TestColor, css, open_blank_tab, open_tab, wait }
 
 pub fn open_garden(address: Str = "/") -> BrowserTab {
   tab = open_tab(address)
   tab.set_frame_rate(10)
   wait(200ms)
+  tab
+}
+
+pub fn open_touch_screen(width: Int, height: Int, address: Str = "/") -> BrowserTab {
+  tab = open_blank_tab()
+  tab.add_touch_screen()
+  tab.resize(width, height)
+  tab.visit(address)
+  tab.set_frame_rate(1)
   tab
 }
 

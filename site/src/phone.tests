@@ -1,19 +1,12 @@
 // What's in sight on a touch screen, where Stet's look makes the controls larger.
-import test_tabs { BrowserTab, css, open_blank_tab, role }
-import ./hands { click_at, graze_at_once }
+import test_tabs { BrowserTab, css, role }
+import ./hands { click_at, graze_at_once, open_touch_screen }
 import ./rules/levels
 import ./sending { yard_link }
 
 with test_tabs
 
-fn open_on_phone() -> BrowserTab {
-  tab = open_blank_tab()
-  tab.add_touch_screen()
-  tab.resize(390, 800)
-  tab.visit(yard_link)
-  tab.set_frame_rate(1)
-  tab
-}
+fn open_on_phone() -> BrowserTab { open_touch_screen(390, 800, address: yard_link) }
 
 fn expect_in_sight(tab: BrowserTab, buttons: [Str]) {
   expect tab.bounding_box(css("html")).y == 0.0 and not tab.overflows_horizontally(css("html"))
