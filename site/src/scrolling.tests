@@ -1,4 +1,5 @@
 // Moving about the page on a touch screen.
+import random
 import test_tabs { BrowserTab, css }
 import ./hands { open_touch_screen, text_of }
 
@@ -61,4 +62,35 @@ test "so is one that's scrolled to the main button, and then turned sideways" {
   upright.tab.scroll_by(css("aside"), 0.0, 135.0)
   expect upright.scrolled() >= 135.0
   upright.resized(667, 375).expect_to_play()
+}
+
+// The picture may be scrolled to the middle, which leaves half of the spare height on each side.
+fn Phone.narrowest_strip(self) -> F64 {
+  picture = @tab.bounding_box(css(".board"))
+  beside = max(picture.x, @width - picture.x - picture.width)
+  max(beside, (@height - picture.height) / 2.0)
+}
+
+// A browser gives the picture a touch that just misses it, so that much of a strip doesn't scroll.
+const near_miss = 16.0
+
+test "on every touch screen the picture fits, and always leaves a strip to scroll by" {
+  set_time_limit(240s)
+  var rng = random.new(1), sizes: List<(Int, Int)> = []
+  for long in [568, 667, 760, 761, 844, 1024, 1366] {
+    for short in [320, 375, long - 100, long - 1, long] { sizes.push((long, short)) }
+    for _ in 0..3 {
+      side = long + rng.below(100)
+      sizes.push((side, 320 + rng.below(side - 320)))
+    }
+  }
+
+  first = Phone(390, 800)
+  for (width, height) in sizes.flat_map(((long, short)) => [(long, short), (short, long)]) {
+    phone = first.resized(width, height)
+    picture = phone.tab.bounding_box(css(".board"))
+    expect 0.0 <= picture.x and picture.x + picture.width <= phone.width
+    expect 300.0 <= picture.width and picture.height <= phone.height
+    expect phone.narrowest_strip() >= 44.0 + near_miss
+  }
 }
