@@ -10,6 +10,17 @@
   box-shadow: 0 10px 30px rgb(30 50 20 / 0.3);
 }
 
+/* A swipe on the picture is an edit. So it has to fit the screen, and leave a strip to scroll by on
+   each side, or else above or below. A browser gives it a touch that misses by up to 16px, so a
+   strip that scrolls across 44px has to be wider than that. */
+@media (any-pointer: coarse) {
+  .board { max-width: calc((100svh - 2 * 64px) * 112 / 92); margin-inline: auto }
+}
+
+@media (any-pointer: coarse) and (orientation: landscape) {
+  .board { max-width: min((100svh - 12px) * 112 / 92, 100vw - 2 * 64px) }
+}
+
 canvas { position: absolute; inset: 0; width: 100%; height: 100% }
 
 .can-grab { cursor: grab }
