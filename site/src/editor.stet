@@ -14,10 +14,13 @@ pub var objection: Objection? = none
 pub var pointed_peg: Point? = none
 var hovered: Grip? = none
 
+// This is the slider's length while a finger has it. Like any drag, it counts once it's let go.
+var held_rope: RopeLength? = none
+
 // A run of changes to the rope is one step to undo.
 var is_adjusting_rope = false
 
-pub live draft = @held?.draft else game.plan
+pub live draft = Plan { ..(@held?.draft else game.plan), rope: @held_rope else game.plan.rope }
 pub live grip: Grip? = if @held is some(held) { held.grip } else { @hovered }
 pub live is_holding = @held is not none or landscaper.held is not none
 pub live can_grab = (@grip is some(grip) and grip != :grass) or landscaper.handle is not none
@@ -63,6 +66,13 @@ pub fn lose_focus() {
   leave()
 }
 
+pub fn cancel_drag() {
+  lose_focus()
+  landscaper.forget_flaw()
+  @held_rope = none
+  @objection = none
+}
+
 // A click selects a fence. On the grass it ends the selection, or else moves the stake.
 pub fn release(point: Point) {
   landscaper.release()
@@ -85,6 +95,7 @@ pub fn toggle_laying_out() {
 pub fn let_go() {
   landscaper.let_go()
   @held = none
+  @held_rope = none
   @selected = none
   @objection = none
   @hovered = none
@@ -118,6 +129,14 @@ pub fn set_rope(length: Int) {
   let_go()
   @is_adjusting_rope = true
 }
+
+pub fn hold_rope() { @held_rope = game.plan.rope }
+
+pub fn slide_rope(length: Int) {
+  if @held_rope is not none { @held_rope = RopeLength.of(length) }
+}
+
+pub fn release_rope() { set_rope(@held_rope.take() else return) }
 
 pub fn undo() {
   let_go()

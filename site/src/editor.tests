@@ -55,13 +55,11 @@ test "a click that ends a selection leaves the stake alone" {
   expect tab.is_visible("Remove last") and shows_stake(tab, 2750, 4000)
 }
 
-test "a second finger is ignored, and an interrupted touch draws nothing" {
+test "an interrupted touch draws nothing" {
   tab = open_garden()
   (x, y) = pixel_of(tab, 1000, 7000)
   tab.finger_down(css(".board"), x, y)
   tab.finger_move(css(".board"), x + 100.0, y)
-  tab.finger_down(css(".board"), x + 400.0, y, finger: 2)
-  tab.finger_up(finger: 2)
   expect text_of(tab, "#fences-left") == "0 of 2"
   tab.cancel_touch()
   expect text_of(tab, "#fences-left") == "1 of 2" and shows_stake(tab, 2750, 4000)

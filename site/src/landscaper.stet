@@ -80,6 +80,8 @@ pub fn leave() { @hovered = none }
 
 pub fn drop() { @held = none }
 
+pub fn forget_flaw() { @flaw = none }
+
 pub fn let_go() {
   @tool = none
   @held = none

@@ -3,6 +3,7 @@ import icons { Icon }
 import ./editor
 import ./game
 import ./pasture
+import ./pointer
 import ./rules/plan { longest_rope, rope_step, shortest_rope }
 import ./survey
 import ./words { in_meters }
@@ -51,7 +52,11 @@ view FenceStock() {
 }
 
 view RopeControl() {
-  rope = game.plan.rope
+  // A slider jumps as soon as a finger lands on it, though that may turn out to scroll or pinch.
+  // One that lands while another is scrolling sends no pointer events, so this goes by touches.
+  var is_touched = false
+
+  rope = editor.draft.rope
 
   <div class="rope">
     <p class="caption"><label for="rope">"Rope"</label><b id="rope-length">{in_meters(rope)}</b></p>
@@ -71,7 +76,13 @@ view RopeControl() {
       step={rope_step}
       value={rope}
       aria-valuetext={in_meters(rope)}
-      on.input={editor.set_rope(value)}
+      on.input={if @is_touched { editor.slide_rope(value) } else { editor.set_rope(value) }}
+      on.pointerdown={if event.touch and not pointer.is_pinch { editor.hold_rope() }}
+      on.pointerup={editor.release_rope()}
+      on.pointercancel={editor.cancel_drag()}
+      on.touchstart={@is_touched = true}
+      on.touchend={@is_touched = false}
+      on.touchcancel={@is_touched = false}
     />
     <button
       class="icon"

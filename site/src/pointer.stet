@@ -1,4 +1,5 @@
-// Turns a mouse or a finger on the picture into edits. Only the first one that's down counts.
+// Turns a mouse or a finger on the picture into edits. Two fingers are a pinch, and edit nothing.
+import browser
 import vectors { vec2 }
 import ./editor
 import ./paint/brushes { margin, picture_height, picture_width }
@@ -11,15 +12,27 @@ const finger_leeway = 18.0
 
 var pressed_id = 0
 
+// Whether the latest press joined a finger that was already down, anywhere on the page.
+pub var is_pinch = false
+
+task watch_for_pinches {
+  document.on_pointerdown(press => count_fingers(press), capture: true)
+}
+
+fn count_fingers(press: browser.PointerEvent) {
+  @is_pinch = press.pointer_type == "touch" and not press.is_primary
+  if @is_pinch { editor.cancel_drag() }
+}
+
 pub fn down(event: PointerEvent) {
-  if pasture.phase != :planning { return }
-  if event.button != 0 or (event.touch and editor.is_holding) { return }
+  if pasture.phase != :planning or event.button != 0 { return }
+  if event.touch and (@is_pinch or editor.is_holding or is_near_miss(event)) { return }
   @pressed_id = event.id
   editor.press(point_of(event), leeway_of(event))
 }
 
 pub fn move(event: PointerEvent) {
-  if pasture.phase != :planning { return }
+  if pasture.phase != :planning or (event.touch and @is_pinch) { return }
   if not editor.is_holding or event.id == @pressed_id {
     editor.move_to(point_of(event), leeway_of(event))
   }
@@ -30,7 +43,12 @@ pub fn up(event: PointerEvent) {
 }
 
 pub fn cancel(event: PointerEvent) {
-  if event.id == @pressed_id { editor.let_go() }
+  if event.id == @pressed_id { editor.cancel_drag() }
+}
+
+// A browser gives the picture a touch that lands just outside it, which may be meant to scroll.
+fn is_near_miss(event: PointerEvent) -> Bool {
+  not (0.0 <= event.x <= event.width and 0.0 <= event.y <= event.height)
 }
 
 fn point_of(event: PointerEvent) -> Point {

@@ -67,6 +67,16 @@ test "a swipe that starts on the rope's slider scrolls, and leaves the rope alon
   expect tab.is_disabled("Undo")
 }
 
+test "so does a finger that lands on the slider while another is scrolling" {
+  set_time_limit(120s)
+  tab = open_touch_screen(390, 800)
+  tab.finger_down(css("#score"), 20.0, 12.0)
+  tab.finger_move(css("#score"), 20.0, -30.0)
+  tab.finger_down("Rope", 190.0, 12.0, finger: 2)
+  for finger in [2, 1] { tab.finger_up(finger: finger) }
+  expect tab.value("Rope") == "4000" and tab.is_disabled("Undo")
+}
+
 // A place for a finger, in pixels from its target's top left.
 type Spot { target: Text, x: F64 = 20.0, y: F64 = 12.0 }
 
@@ -131,7 +141,7 @@ test "nor does any pinch, wherever its fingers land and whichever lifts first" {
     for second in spots[..i] + spots[i + 1..] {
       (lifted, left) = if rng.below(2) == 0 { (1, 2) } else { (2, 1) }
       first.press(tab, 1)
-      if i < 4 and rng.below(2) == 0 { first.leave(tab, 1, 0.0, -25.0) }
+      if rng.below(2) == 0 { first.leave(tab, 1, 0.0, -25.0) }
       second.press(tab, 2)
       second.leave(tab, 2, 30.0, 0.0)
       tab.finger_up(finger: lifted)
@@ -142,4 +152,24 @@ test "nor does any pinch, wherever its fingers land and whichever lifts first" {
       expect all_about(tab) == before
     }
   }
+}
+
+test "a finger still slides or taps the rope to a length, as one step, and keys work afterward" {
+  set_time_limit(120s)
+  tab = open_touch_screen(390, 800)
+  tab.finger_down("Rope", 75.0, 12.0)
+  tab.finger_move("Rope", 300.0, 12.0)
+  expect text_of(tab, "#rope-length, #score b") == "100% | 12.0 m"
+  tab.finger_up()
+  tab.finger_down("Rope", 2.0, 12.0)
+  tab.finger_up()
+  expect text_of(tab, "#rope-length") == "0.5 m"
+
+  tab.finger_down("Rope", 190.0, 12.0)
+  tab.cancel_touch()
+  tab.press_in("Rope", "right")
+  tab.reload()
+  expect text_of(tab, "#rope-length") == "0.6 m"
+  tab.click("Undo")
+  expect text_of(tab, "#rope-length") == "4.0 m" and tab.is_disabled("Undo")
 }
