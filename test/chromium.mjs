@@ -9,6 +9,9 @@ import { setTimeout as sleep } from "node:timers/promises";
 
 const types = { ".html": "text/html", ".js": "text/javascript", ".css": "text/css" };
 
+// Chromium's sandbox won't start as root, and it's shown only this site.
+const always = ["--headless", "--no-sandbox", "--remote-debugging-pipe"];
+
 async function serve(request, response) {
   const path = request.url === "/" ? "/index.html" : request.url;
   const body = await readFile(join(process.env.SITE, path)).catch(() => null);
@@ -47,8 +50,8 @@ export async function visit(flags, steps) {
   const server = createServer(serve).listen(0, "127.0.0.1");
   const profile = await mkdtemp(join(tmpdir(), "goat-"));
   const chromium = spawn(
-    process.env.CHROME_PATH ?? "chromium",
-    ["--headless", "--no-sandbox", "--remote-debugging-pipe", `--user-data-dir=${profile}`, ...flags],
+    process.env.CHROME_PATH ?? process.env.CHROME ?? "chromium",
+    [...always, `--user-data-dir=${profile}`, ...flags],
     { stdio: ["ignore", "ignore", "ignore", "pipe", "pipe"], timeout: 240_000 },
   );
   const [tellBrowser, exit] = [connect(chromium), once(chromium, "exit")];
@@ -60,14 +63,15 @@ export async function visit(flags, steps) {
     // Calls a function in the page.
     async function run(code, ...values) {
       const expression = `(${code})(...${JSON.stringify(values)})`;
-      const answer = await send("Runtime.evaluate", { expression, returnByValue: true, awaitPromise: true });
+      const options = { expression, returnByValue: true, awaitPromise: true };
+      const answer = await send("Runtime.evaluate", options);
       if (answer.exceptionDetails) throw new Error(answer.result.description);
       return answer.result.value;
     }
 
-    async function open(fragment = "") {
-      await send("Page.navigate", { url: `http://127.0.0.1:${server.address().port}/${fragment}` });
-      await eventually(30, "the page has loaded", () => run(() => !!document.querySelector("#board")));
+    async function open() {
+      await send("Page.navigate", { url: `http://127.0.0.1:${server.address().port}/` });
+      await eventually(30, "it has loaded", () => run(() => !!document.querySelector("#board")));
     }
 
     await steps({ tellBrowser, send, run, open });
