@@ -47,15 +47,19 @@ fn paint_ground(pen: Pen) {
 }
 
 pub view Board() {
+  // A browser that resets its graphics gives each canvas back blank.
+  var ground_wipes = 0
+  var shade_wipes = 0
+
   task show_ground {
-    restart on @pixels, landscaper.garden, pasture.phase, pasture.mouthfuls
+    restart on @pixels, @ground_wipes, landscaper.garden, pasture.phase, pasture.mouthfuls
 
     await next_draw()
     if layer("ground") is some(pen) { paint_ground(pen) }
   }
 
   task show_shade {
-    restart on @pixels, survey.tether
+    restart on @pixels, @shade_wipes, survey.tether
 
     await next_draw()
     if layer("shade") is some(pen) { paint_shade(pen, survey.arcs) }
@@ -90,8 +94,8 @@ pub view Board() {
     on.pointerleave={editor.leave()}
     on.mount={ResizeObserver(_ => measure(element)).observe(element)}
   >
-    <canvas id="ground"></canvas>
-    <canvas id="shade"></canvas>
+    <canvas id="ground" on.mount={element.on_contextrestored(_ => @ground_wipes += 1)}></canvas>
+    <canvas id="shade" on.mount={element.on_contextrestored(_ => @shade_wipes += 1)}></canvas>
     <canvas id="scene"></canvas>
   </div>
 }
