@@ -1,5 +1,5 @@
 #!/usr/bin/env node
-// Restarts Chromium's GPU process, which wipes every canvas, and expects the picture back as it was.
+// Restarts Chromium's GPU process, which wipes every canvas, and expects the same picture back.
 import assert from "node:assert/strict";
 import { setTimeout as sleep } from "node:timers/promises";
 import { eventually, visit } from "./chromium.mjs";

@@ -4,6 +4,14 @@ import assert from "node:assert/strict";
 import { setTimeout as sleep } from "node:timers/promises";
 import { visit } from "./chromium.mjs";
 
+async function goToPicture() {
+  const board = document.querySelector("#board");
+  board.scrollIntoView({ block: "center", inline: "center" });
+  for (let frame = 0; frame < 10; frame++) await new Promise(requestAnimationFrame);
+  const { x, y, width, height } = board.getBoundingClientRect();
+  return [x + width / 2 - visualViewport.offsetLeft, y + height / 2 - visualViewport.offsetTop];
+}
+
 for (const [width, height] of [[390, 800], [667, 375]]) {
   await visit([], async ({ send, run, open }) => {
     const screen = { width, height, deviceScaleFactor: 1, mobile: true };
@@ -11,36 +19,25 @@ for (const [width, height] of [[390, 800], [667, 375]]) {
     await send("Emulation.setTouchEmulationEnabled", { enabled: true, maxTouchPoints: 5 });
     await open();
 
-    // This swipes up from the middle of the screen, and says whether that scrolled or edited.
-    async function swipe() {
-      const look = () => run(() => [visualViewport.pageTop, localStorage.getItem("drafts")]);
-      const [x, y] = await run(() => [visualViewport.width / 2, visualViewport.height / 2]);
-      const [top, saved] = await look();
-      for (let step = 0; step <= 8; step++) {
-        const touchPoints = [{ x, y: y - 5 * step }];
-        await send("Input.dispatchTouchEvent", { type: step ? "touchMove" : "touchStart", touchPoints });
-      }
+    const touch = (type, ...touchPoints) => send("Input.dispatchTouchEvent", { type, touchPoints });
 
+    // This swipes up from the middle of the picture, and says whether that scrolled or edited.
+    async function swipeAt(pageScaleFactor) {
+      await send("Emulation.setPageScaleFactor", { pageScaleFactor });
+      const look = () => run(() => [visualViewport.pageTop, localStorage.getItem("drafts")]);
+      const [x, y] = await run(goToPicture);
+      const [top, saved] = await look();
+      await touch("touchStart", { x, y });
+      for (let step = 1; step <= 8; step++) await touch("touchMove", { x, y: y - 5 * step });
       await sleep(300);
-      await send("Input.dispatchTouchEvent", { type: "touchEnd", touchPoints: [] });
+      await touch("touchEnd");
       await sleep(300);
       const [topNow, savedNow] = await look();
       return { scrolled: topNow !== top, edited: savedNow !== saved };
     }
 
-    async function zoomTo(pageScaleFactor) {
-      await send("Emulation.setPageScaleFactor", { pageScaleFactor });
-      await run(() => document.querySelector("#board").scrollIntoView({ block: "center", inline: "center" }));
-      await run(() => new Promise(done => requestAnimationFrame(() => requestAnimationFrame(done))));
-      await sleep(300);
-    }
-
-    for (const scale of [3, 5]) {
-      await zoomTo(scale);
-      assert.deepEqual(await swipe(), { scrolled: true, edited: false });
-    }
-
-    await zoomTo(1);
-    assert.deepEqual(await swipe(), { scrolled: false, edited: true });
+    assert.deepEqual(await swipeAt(3), { scrolled: true, edited: false });
+    assert.deepEqual(await swipeAt(5), { scrolled: true, edited: false });
+    assert.deepEqual(await swipeAt(1), { scrolled: false, edited: true });
   });
 }

@@ -21,6 +21,8 @@
   .board { max-width: min((100svh - 12px) * 112 / 92, 100vw - 2 * 64px) }
 }
 
+.fills-screen { touch-action: auto }
+
 canvas { position: absolute; inset: 0; width: 100%; height: 100% }
 
 .can-grab { cursor: grab }

@@ -16,11 +16,27 @@ import ./words { describe }
 
 const most_pixels = 2200
 
+// This is in pixels, and board.css says why it's over 44.
+const narrowest_strip = 60.0
+
 // How wide the picture is, in the screen's own pixels.
 var pixels = 1
 
-fn measure(element: HTMLElement) {
-  @pixels = (F64(element.client_width) * window.device_pixel_ratio).to_int_clamped(1, most_pixels)
+// Whether the page is zoomed in so far that the picture may leave no strip to scroll by.
+var fills_screen = false
+
+fn watch(board: HTMLElement) {
+  ResizeObserver(_ => measure(board)).observe(board)
+  if window.visual_viewport is some(screen) { screen.on_resize(_ => measure(board)) }
+}
+
+fn measure(board: HTMLElement) {
+  (width, height) = (F64(board.client_width), F64(board.client_height))
+  @pixels = (width * window.device_pixel_ratio).to_int_clamped(1, most_pixels)
+
+  screen = window.visual_viewport else return
+  strip = max(screen.width - width, screen.height - height) * screen.scale / 2.0
+  @fills_screen = screen.scale > 1.0 and strip < narrowest_strip
 }
 
 fn layer(id: Str) -> Pen? {
@@ -84,6 +100,7 @@ pub view Board() {
     aria-label={describe(editor.draft, game.level.maker)}
     tabindex="0"
     class.loose={pasture.phase != :planning}
+    class.fills-screen={@fills_screen}
     class.can-grab={editor.can_grab}
     on.keydown={keyboard.press(event)}
     on.blur={editor.lose_focus()}
@@ -92,7 +109,7 @@ pub view Board() {
     on.pointerup={pointer.up(event)}
     on.pointercancel={pointer.cancel(event)}
     on.pointerleave={editor.leave()}
-    on.mount={ResizeObserver(_ => measure(element)).observe(element)}
+    on.mount={watch(element)}
   >
     <canvas id="ground" on.mount={element.on_contextrestored(_ => @ground_wipes += 1)}></canvas>
     <canvas id="shade" on.mount={element.on_contextrestored(_ => @shade_wipes += 1)}></canvas>
