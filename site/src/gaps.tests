@@ -1,6 +1,8 @@
 // The marks where a post or a wall's end stops short. The figures are the ticket's.
+import random { Rng }
 import test_tabs { BrowserTab, wait }
 import ./hands { color_of, contents, drag, graze_at_once, open_garden, text_of }
+import ./rules/geometry { Point, Segment }
 
 with test_tabs
 
@@ -29,4 +31,54 @@ test "a post that stops short inside a wall's stones is marked, until it's dragg
   graze_at_once(tab)
   expect text_of(tab, "#score b, #tufts, #lost b")
     == "93% | 1,813 eaten + 133 standing = 1,946 tufts | None"
+}
+
+// These are crowded into one corner, where they often meet, cross and just miss.
+fn crowded_lines(count: Int, edit rng: Rng) -> List<Segment> {
+  var lines = List<Segment>()
+  while lines.size < count {
+    [x1, y1, x2, y2] = List.filled_by(4, _ => 250 + 250 * rng.below(6)) else panic("there are four")
+    if (x1, y1) != (x2, y2) { lines.push(Segment(Point(x1, y1), Point(x2, y2))) }
+  }
+
+  lines
+}
+
+// This is a slow model, from the ticket's words.
+fn short_stops(lines: [Segment]) -> Set<Point> {
+  var stops = Set<Point>()
+  for other in lines {
+    for end in lines.flat_map(it => [it.from, it.to]) {
+      ending_there = lines.filter(it => it.from == end or it.to == end)
+      is_joined = ending_there.any(it => it.touches(other))
+      if other.distance_to(end) <= 120.0 and not is_joined { stops.add(end) }
+    }
+  }
+
+  stops
+}
+
+fn figures_of(line: Segment) -> Text { "-{line.from.x}-{line.from.y}-{line.to.x}-{line.to.y}" }
+
+fn in_meters(length: Int) -> Text { (F64(length) / 1000.0).to_fixed(2) }
+
+test "among any walls and fences, each end that stops short is marked and told once, and no other" {
+  set_time_limit(240s)
+  tab = open_garden()
+  var rng = random.new(1), seen = 0
+  for _ in 0..20 {
+    (walls, fences) = (crowded_lines(rng.below(7), edit rng), crowded_lines(rng.below(9), edit rng))
+    layout = "8,ballerina-9000-1000-500{walls.map(it => ",wall{figures_of(it)}").join("")}"
+    tab.visit("/#friend:{layout}:2000-6000-5000:2000-6000-5000{fences.map(figures_of).join("")}")
+    var expected = List<Text>()
+    for stop in short_stops(walls + fences) {
+      expected.push("({in_meters(stop.x)}, {in_meters(stop.y)}).")
+      expect shows_mark(tab, stop.x, stop.y)
+    }
+
+    expect gaps_told(tab).sorted() == expected.sorted()
+    seen += expected.size
+  }
+
+  expect seen > 30
 }
