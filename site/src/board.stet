@@ -5,6 +5,7 @@ import ./game
 import ./keyboard
 import ./landscaper
 import ./paint/brushes { Pen, blank_pen }
+import ./paint/gap { paint_gaps }
 import ./paint/ground
 import ./paint/scene { paint_scene }
 import ./paint/shade { paint_shade }
@@ -89,6 +90,7 @@ pub view Board() {
       if staging.measure is some(tape) { tape.paint_line(pen) }
       paint_scene(pen, staging.current, seconds)
       if staging.marks is some(chalk) { chalk.paint(pen) }
+      paint_gaps(pen, staging.gaps)
       if staging.measure is some(tape) { tape.paint_ring(pen) }
     }
   }
@@ -97,7 +99,7 @@ pub view Board() {
     id="board"
     class="board"
     role="application"
-    aria-label={describe(editor.draft, game.level.maker)}
+    aria-label={describe(editor.draft, game.level.maker, staging.gaps)}
     tabindex="0"
     class.loose={pasture.phase != :planning}
     class.fills-screen={@fills_screen}

@@ -1,7 +1,9 @@
 // The marks where a post or a wall's end stops short. The figures are the ticket's.
 import random { Rng }
-import test_tabs { BrowserTab, wait }
-import ./hands { color_of, contents, drag, graze_at_once, open_garden, text_of }
+import test_tabs { BrowserTab, role, wait }
+import ./hands {
+  color_of, contents, drag, graze_at_once, open_garden, open_my_garden, start_drag, text_of,
+}
 import ./rules/geometry { Point, Segment }
 
 with test_tabs
@@ -31,6 +33,37 @@ test "a post that stops short inside a wall's stones is marked, until it's dragg
   graze_at_once(tab)
   expect text_of(tab, "#score b, #tufts, #lost b")
     == "93% | 1,813 eaten + 133 standing = 1,946 tufts | None"
+}
+
+test "a fence or a wall is marked as it's drawn, and isn't if it crosses or ends farther off" {
+  set_time_limit(120s)
+  (tab, is_wall) = (open_my_garden(), each(false, true))
+  if is_wall {
+    for button in ["Lay out", "Add a wall"] { tab.click(button) }
+  }
+
+  drag(tab, (1000, 1000), (2750, 1750))
+  for (from, to, is_short) in [(2500, 1250, true), (2500, 1500, false), (250, 1250, false)] {
+    if is_wall { tab.click("Add a wall") }
+    start_drag(tab, (1500, from), (1500, to))
+    expect shows_mark(tab, 1500, to) == is_short
+    tab.pointer_up()
+    expect gaps_told(tab).join("") == if is_short { "(1.50, 1.25)." } else { "" }
+    expect shows_mark(tab, 1500, to) == is_short
+    tab.click("Undo")
+  }
+}
+
+test "the mark goes while she's loose, and the help explains it" {
+  set_time_limit(120s)
+  tab = open_garden(address: leaky_link)
+  graze_at_once(tab)
+  expect gaps_told(tab) == [] and not shows_mark(tab, 3750, 1250)
+  expect text_of(tab, "#score b, #lost b") == "100% | 7"
+  tab.click("Try again")
+  expect shows_mark(tab, 3750, 1250)
+  tab.click("How to play")
+  expect tab.has_text(role(:dialog), "A pink diamond marks a narrow gap")
 }
 
 // These are crowded into one corner, where they often meet, cross and just miss.

@@ -18,6 +18,10 @@ pub view Help(on.close) {
           <b>"Draw fences. "</b> "Drag across the grass. The rope has to bend round them, so each "
           "corner leaves her a smaller arc. To close a gap, end a fence on a post or the hedge."
         </li>
+        <li>
+          <b>"Mind the gap. "</b> "A pink diamond marks a narrow gap, where a post or a wall's end "
+          "stops just short of a fence or a wall. The rope can slip through, so drag that end across."
+        </li>
       </ul>
       <p>
         <b>"Challenge a friend. "</b> "In My Garden, press Lay out to add beds, walls and a shed. "

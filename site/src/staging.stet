@@ -7,6 +7,8 @@ import ./paint/scene { Scene }
 import ./paint/tape { Tape }
 import ./pasture
 import ./rules/digging { handles_of }
+import ./rules/gaps { narrow_gaps }
+import ./rules/geometry { Point }
 import ./rules/grazing { Grazing }
 import ./rules/lawn { is_tuft }
 import ./survey
@@ -28,6 +30,12 @@ pub live marks: Chalk? = if landscaper.is_at_work {
   }
 } else {
   none
+}
+
+pub live gaps: Set<Point> = if pasture.phase == :planning {
+  narrow_gaps(editor.draft.fences + landscaper.garden.walls)
+} else {
+  Set()
 }
 
 live planning = Scene {

@@ -13,14 +13,17 @@ pub fn in_meters(length: Int) -> Text {
 expect in_meters(4000) == "4.0 m" and in_meters(4001) == "4.1 m"
 
 // This is for someone who can't see the picture.
-pub fn describe(plan: Plan, maker: Maker) -> Text {
+pub fn describe(plan: Plan, maker: Maker, gaps: Set<Point>) -> Text {
   things = match maker {
     :gardener => ""
     :player(layout) | :friend(layout) => layout.things.map(describe_thing).join("")
   }
 
   fences = plan.fences.map(fence => " A fence runs from {place(fence.from)} to {place(fence.to)}.")
-  "The garden, in meters from its top left. The stake is at {place(plan.stake)}.{fences.join("")}{things}"
+  var text = "The garden, in meters from its top left. The stake is at {place(plan.stake)}."
+  text.add(fences.join("") + things)
+  for gap in gaps { text.add(" There's a narrow gap at {place(gap)}.") }
+  text
 }
 
 fn describe_thing(thing: Thing) -> Text {
