@@ -11,6 +11,7 @@ const copy_button = "Copy to My Garden"
 const peek = "Show the gardener's plan"
 const copied = "Copied to My Garden. Undo brings your old one back."
 const already = "My Garden already has this."
+const no_score = "Borrowed plan: no score is kept."
 
 const one_bed =
   "The stake is at (2.00, 4.00). A Red Emperor bed of radius 0.8 m is at (5.00, 4.00)."
@@ -163,6 +164,65 @@ test "a borrowed plan is still borrowed in the copy, and sets no best score unti
   go_to_friends(tab)
   tab.click(copy_button)
   expect text_of(tab, ".hint") == already and not is_borrowed(tab)
+}
+
+test "a copy of one's own plan over the same one, borrowed, is a step that makes it count" {
+  set_time_limit(240s)
+  tab = open_as_friend(yard_link)
+  for button in [peek, copy_button] { tab.click(button) }
+  graze_at_once(tab)
+  expect text_of(tab, "#score, h3") == "Lawn mown 49% | Ready to send"
+
+  go_to_friends(tab)
+  tab.click("Undo")
+  tab.type("Rope", "4200")
+  friends = contents(tab)
+  tab.click(copy_button)
+  expect text_of(tab, ".hint") == copied and not is_borrowed(tab)
+  graze_at_once(tab)
+  expect text_of(tab, "#score, #tufts")
+    == "Lawn mown (best 49%) 49% | 903 eaten + 934 standing = 1,837 tufts"
+
+  tab.click("Try again")
+  tab.reload()
+  tab.click("Undo")
+  expect contents(tab) == friends and tab.value("Rope") == "4200" and is_borrowed(tab)
+  tab.click("Undo")
+  expect contents(tab) == one_bed and tab.is_disabled("Undo")
+}
+
+test "a borrowed copy leaves the same plan one's own, with no step" {
+  set_time_limit(120s)
+  tab = open_as_friend(yard_link)
+  tab.type("Rope", "4200")
+  tab.click(copy_button)
+  go_to_friends(tab)
+  tab.type("Rope", "4000")
+  for button in [peek, copy_button] { tab.click(button) }
+  expect text_of(tab, ".hint") == already and not is_borrowed(tab)
+  tab.click("Undo")
+  expect contents(tab) == one_bed and tab.is_disabled("Undo")
+}
+
+test "every verdict on a borrowed plan in My Garden says that no score is kept" {
+  set_time_limit(240s)
+  tab = open_as_friend(yard_link)
+  for button in [peek, copy_button] { tab.click(button) }
+  cases = [
+    ("4200", "Ready to send"),
+    ("500", "Still rather shaggy"),
+    ("9000", "Oh no, the tulips!"),
+  ]
+  for (rope, headline) in cases {
+    tab.type("Rope", rope)
+    graze_at_once(tab)
+    expect text_of(tab, "h3") == headline and tab.has_text(css(".verdict"), no_score)
+    tab.click("Try again")
+  }
+
+  tab.click("Start this garden over")
+  graze_at_once(tab)
+  expect not tab.has_text(css(".verdict"), no_score)
 }
 
 test "a copy is a step of its own, even between changes to the rope" {
