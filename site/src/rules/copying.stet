@@ -16,6 +16,9 @@ pub fn copy_into(edit mine: Drafts, layout: Layout, entry: Entry) -> Bool {
   claim if not result and is_sound(layout) { are_alike(had, layout) and had_plan }
   claim if result { mine.current == write_step(entry, my_garden(layout)) }
 
+  // However the copy goes, a plan of the player's own counts afterward.
+  claim if not entry.is_borrowed { not shown(mine).is_borrowed }
+
   // One Undo gives back the old step, and all those before it unless there were already 200.
   claim if result { undone(mine).current == old mine.current }
   claim if result and old mine.earlier.size < 200 { undone(mine).earlier == old mine.earlier }
@@ -27,6 +30,8 @@ pub fn copy_into(edit mine: Drafts, layout: Layout, entry: Entry) -> Bool {
   mine.adopt(write_step(entry, my_garden(layout)), false)
   true
 }
+
+spec fn shown(mine: Drafts) -> Entry { entry_in(mine.current, my_garden(layout_in(mine.current))) }
 
 spec fn undone(mine: Drafts) -> Drafts {
   var drafts = mine
