@@ -42,6 +42,15 @@ test "they stay in sight with a best score, a borrowed plan and a message" {
   expect_in_sight(tab, ["Lay out", "Let her graze"])
 }
 
+test "Try again is in sight under a borrowed plan's verdict, with a tulip lost" {
+  set_time_limit(120s)
+  tab = open_touch_screen(390, 800, address: "{yard_link}:4400-2000-4000")
+  tab.tap("Copy to My Garden")
+  graze_at_once(tab)
+  expect tab.count(css(".unscored, .losses li")) == 2
+  expect_in_sight(tab, ["Try again"])
+}
+
 test "Done is in sight, and stays still, whatever is selected" {
   set_time_limit(120s)
   tab = open_on_phone()

@@ -6,13 +6,13 @@ import ./pasture
 import ./pointer
 import ./rules/plan { longest_rope, rope_step, shortest_rope }
 import ./survey
-import ./words { in_meters }
+import ./words { in_meters, no_score }
 
 pub view Planner() {
   <div>
     <Warning/>
     <p id="borrowed" role="status">
-      if game.is_borrowed { "Borrowed plan: no score is kept." }
+      if game.is_borrowed { {no_score} }
     </p>
   </div>
   <RopeControl/>

@@ -53,6 +53,7 @@ fn Model.copy_over(edit self, step: Step, tab: BrowserTab) {
   edit mine = @trails.get(none) else panic("there's no My Garden")
   before = copy mine.steps[mine.at]
   is_new = (before.allowance, before.rope) != (step.allowance, step.rope)
+    or (before.is_borrowed and not step.is_borrowed)
   if is_new { mine.add(step) }
   expect is_in_mine(tab) and tab.is_visible("My Garden already has this.") == not is_new
 }

@@ -4,6 +4,7 @@ import ./meter { Ribbon }
 import ./pasture
 import ./rules/homemade { is_good_enough_to_send, least_to_send }
 import ./rules/report { Report, Targets }
+import ./words { no_score }
 
 pub view Verdict() {
   tally = pasture.tally
@@ -18,7 +19,13 @@ pub view Verdict() {
       } else {
         fitness(tally)
       }
-      <div><h3>{headline}</h3><p>{remark}</p></div>
+      <div>
+        <h3>{headline}</h3>
+        <p>{remark}</p>
+        if game.is_borrowed and game.level.maker is :player(_) {
+          <p class="unscored">{no_score}</p>
+        }
+      </div>
     } else {
       <div><h3>"Munch, munch…"</h3><p>"She won't stop while there's anything in reach."</p></div>
     }

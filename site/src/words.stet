@@ -4,6 +4,8 @@ import ./rules/layout { Thing }
 import ./rules/levels { Maker }
 import ./rules/plan { Plan }
 
+pub const no_score = "Borrowed plan: no score is kept."
+
 // This rounds up to a tenth, so that a way reads as longer than the rope just when it is.
 pub fn in_meters(length: Int) -> Text {
   tenths = length.ceil_div(meter / 10)

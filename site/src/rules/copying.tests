@@ -16,7 +16,7 @@ test "a copy reads back as it was made, and one Undo takes it back" (seed: u64, 
   expect mine.current == before.current and mine.earlier.is_empty()
 }
 
-test "the same things in another order, with the same plan, change nothing" (
+test "the same things in another order, with the same plan, make a step only to own it" (
   seed: u64,
   was_borrowed: Bool,
   is_borrowed: Bool,
@@ -27,8 +27,13 @@ test "the same things in another order, with the same plan, change nothing" (
   mine.undo()
   before = copy mine
   reordered = Layout { ..layout, things: layout.things.reversed() }
-  expect not copy_into(edit mine, reordered, Entry { plan, is_borrowed })
-  expect mine == before
+  is_step = copy_into(edit mine, reordered, Entry { plan, is_borrowed })
+  if was_borrowed and not is_borrowed {
+    expect is_step and entry_in(mine.current, my_garden(layout)) == Entry { plan }
+    expect mine.earlier == [before.current]
+  } else {
+    expect not is_step and mine == before
+  }
 }
 
 test "another allowance or another rope is enough to make a step" {

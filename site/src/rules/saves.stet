@@ -47,9 +47,11 @@ pub fn entry_in(step: Str, level: Level) -> Entry {
 }
 
 // A copy can bring a borrowed plan into My Garden, so its steps have to keep the mark too.
-pub proof fn a_step_keeps_its_mark(entry: Entry, level: Level) {
-  spec back = entry_in(write_step(entry, level), level)
-  claim back.is_borrowed == entry.is_borrowed or back == Entry { plan: level.opening_plan }
+pub proof fn a_step_keeps_its_mark(entry: Entry, level: Level, read_in: Level) {
+  require (level.maker is :player(_)) == (read_in.maker is :player(_))
+
+  spec back = entry_in(write_step(entry, level), read_in)
+  claim back.is_borrowed == entry.is_borrowed or back == Entry { plan: read_in.opening_plan }
 
   if level.maker is :player(layout) { a_layout_has_no_colon(layout) }
 }
