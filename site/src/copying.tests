@@ -17,7 +17,7 @@ const one_bed =
   "The stake is at (2.00, 4.00). A Red Emperor bed of radius 0.8 m is at (5.00, 4.00)."
 
 // Its button may have a rosette in its name.
-fn go_to_friends(tab: BrowserTab) { tab.click(css("nav button:nth-child(10)")) }
+pub fn go_to_friends(tab: BrowserTab) { tab.click(css("nav button:nth-child(10)")) }
 
 fn panel_on(tab: BrowserTab) -> Text { text_of(tab, "h2, #score, #rope-length, #fences-left") }
 
