@@ -111,10 +111,11 @@ fn propose(next: Plan) {
 // `source` is a sentence that says where the plan came from.
 pub fn borrow(other: Plan, source: Str) {
   let_go()
-  is_new = game.borrow(other)
-  messages.show(
-    if is_new { "{source} Undo brings yours back." } else { "You already have this plan." }
-  )
+  if game.borrow(other) {
+    messages.show("{source} Undo brings yours back.", promises_undo: true)
+  } else {
+    messages.show("You already have this plan.")
+  }
 }
 
 pub fn start_over() {
@@ -140,11 +141,13 @@ pub fn release_rope() { set_rope(@held_rope.take() else return) }
 
 pub fn undo() {
   let_go()
+  messages.dismiss()
   game.step_back()
 }
 
 pub fn redo() {
   let_go()
+  messages.dismiss()
   game.step_forward()
 }
 

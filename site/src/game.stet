@@ -79,8 +79,11 @@ pub fn open(next: Level) {
   catch_up()
 }
 
-pub fn keep_friends_garden(sent: Level) {
+// Returns true if that's the first layout there, or a different one.
+pub fn keep_friends_garden(sent: Level) -> Bool {
+  is_new = not @friends_levels.any(it => steps_key(it) == steps_key(sent))
   @friends_link.set(Link { level: sent, plan: none }.write())
+  is_new
 }
 
 // An edit that `amends` the last one is undone along with it.

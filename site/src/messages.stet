@@ -1,15 +1,24 @@
 // The latest message for the player, which hint.stet shows for a few seconds.
+import ./game
+import ./rules/drafts { Drafts }
 
-pub data Message { text: Text, is_error: Bool }
+// One that says what Undo will do is true only of the `steps` that the garden had then.
+pub data Message { text: Text, is_error: Bool, steps: Drafts? }
 
-pub var current: Message? = none
+var latest: Message? = none
 
-pub action show(text: Str, is_error: Bool = false) {
+pub live current: Message? = if @latest?.steps is some(steps) and steps != game.history {
+  none
+} else {
+  @latest
+}
+
+pub action show(text: Str, is_error: Bool = false, promises_undo: Bool = false) {
   restart if running
 
-  @current = Message { text, is_error }
+  @latest = Message { text, is_error, steps: if promises_undo { game.history } else { none } }
   await sleep(5s)
   dismiss()
 }
 
-pub fn dismiss() { @current = none }
+pub fn dismiss() { @latest = none }

@@ -31,6 +31,14 @@ test "a link promises Undo only if its layout was there already, and Undo ends t
     == "Drag the stake, a fence or a post to move it. | 3.0 m"
 }
 
+test "the order of a layout's things, and the gardener's plan, don't make it a different one" {
+  set_time_limit(120s)
+  beds = ["ballerina-1000-1000-500", "ballerina-9000-1000-500"]
+  tab = open_as_friend("/#friend:0,{beds.join(",")}:4000-5000-7000")
+  tab.visit("/#friend:0,{beds.reversed().join(",")}:4500-5000-7000:3000-5000-7000")
+  expect text_of(tab, ".hint") == "This plan came from a link. Undo brings yours back."
+}
+
 type Arrival = peek | same_layout | other_layout | copy_over
 type Sequel = nothing | lengthen | start_over | undo | redo | change_garden | other_tab
 

@@ -2,6 +2,7 @@
 import ./editor
 import ./game
 import ./landscaper
+import ./messages
 import ./rules/grazing { Grazing }
 import ./rules/lawn { Lawn }
 import ./rules/levels { Level }
@@ -77,6 +78,7 @@ pub fn move_to(level: Level) {
   @outing = none
   editor.let_go()
   landscaper.set_at_work(false)
+  messages.dismiss()
   game.open(level)
 }
 

@@ -40,12 +40,17 @@ task follow_link {
 }
 
 fn open(link: Link) {
-  if link.level.maker is :friend(_) { game.keep_friends_garden(link.level) }
+  is_new_layout = link.level.maker is :friend(_) and game.keep_friends_garden(link.level)
   pasture.move_to(link.level)
-  if link.plan is some(plan) {
-    editor.borrow(plan, "This plan came from a link.")
-  } else {
-    messages.show("This garden came from a link. Can you match your friend's plan?")
+  match link.plan {
+    none => messages.show("This garden came from a link. Can you match your friend's plan?")
+
+    // Each layout has its own steps, so Undo doesn't lead back to the one that was replaced.
+    some(plan) if is_new_layout => {
+      _ = game.borrow(plan)
+      messages.show("This garden and plan came from a link.")
+    }
+    some(plan) => editor.borrow(plan, "This plan came from a link.")
   }
 }
 
@@ -53,7 +58,7 @@ pub fn copy_to_my_garden() {
   (:friend(layout), entry) = (copy game.level.maker, copy game.entry) else return
   pasture.move_to(my_garden(game.my_layout))
   if game.take_copy(layout, entry) {
-    messages.show("Copied to My Garden. Undo brings your old one back.")
+    messages.show("Copied to My Garden. Undo brings your old one back.", promises_undo: true)
   } else {
     messages.show("My Garden already has this.")
   }
