@@ -45,6 +45,11 @@ test "a link that's damaged, that breaks a limit or that can't be won is refused
   expect Link.parse(text) is none
 }
 
+test "a link that's cut between two fences opens as if it were whole" {
+  cut = "friend:2,red_emperor-5000-4000-800:2000-2000-4000"
+  expect targets_of("{cut}-1000-3000-1000-5000")?.gold == 14 and targets_of(cut)?.gold == 16
+}
+
 test "a link in any of the eight gardens is as it always was, and reads back" (seed: u64) {
   Sketch { level, plan } = Sketch(seed)
   link = Link { level, plan }
