@@ -1,29 +1,22 @@
-// Copying A Friend's Garden to My Garden. The figures are the ticket's.
-import test_tabs { BrowserTab, css, open_tab }
-import ./hands { click_at, contents, drag, graze_at_once, is_borrowed, start_drag, text_of }
-import ./sending {
-  best_on, link_from, open_as_friend, other_link, targets_on, win_silver, yard_link,
+// Copying A Friend's Garden to My Garden.
+import test_tabs { BrowserTab, css }
+import ./hands {
+  best_on, click_at, contents, drag, go_to_friends, graze_at_once, is_borrowed, link_from,
+  open_page, start_drag, targets_on, text_of, win_silver,
 }
+import ./samples { no_score, one_bed, other_link, peek, yard_link }
 
 with test_tabs
 
 const copy_button = "Copy to My Garden"
-const peek = "Show the gardener's plan"
 const copied = "Copied to My Garden. Undo brings your old one back."
 const already = "My Garden already has this."
-const no_score = "Borrowed plan: no score is kept."
-
-const one_bed =
-  "The stake is at (2.00, 4.00). A Red Emperor bed of radius 0.8 m is at (5.00, 4.00)."
-
-// Its button may have a rosette in its name.
-pub fn go_to_friends(tab: BrowserTab) { tab.click(css("nav button:nth-child(10)")) }
 
 fn panel_on(tab: BrowserTab) -> Text { text_of(tab, "h2, #score, #rope-length, #fences-left") }
 
 test "a copy is played, undone after a reload, changed and sent, and the friend's stays" {
   set_time_limit(240s)
-  tab = open_as_friend(yard_link)
+  tab = open_page(address: yard_link)
   win_silver(tab)
   tab.click("Try again")
   friends = contents(tab)
@@ -48,7 +41,7 @@ test "a copy is played, undone after a reload, changed and sent, and the friend'
   for button in ["Remove", "Done"] { tab.click(button) }
   graze_at_once(tab)
   expect text_of(tab, "#score b, #tufts") == "43% | 835 eaten + 1,072 standing = 1,907 tufts"
-  rival = open_tab(link_from(tab), browser: "rival")
+  rival = open_page(address: link_from(tab), browser: "rival")
   expect targets_on(rival) == "Bronze 34%, Silver 38%, Gold 43%"
   rival.close()
 
@@ -62,7 +55,7 @@ test "a copy is played, undone after a reload, changed and sent, and the friend'
 
 test "the fences are copied too, and a second copy makes no step" {
   set_time_limit(120s)
-  tab = open_as_friend(yard_link)
+  tab = open_page(address: yard_link)
   drag(tab, (3500, 2000), (3500, 1000))
   drag(tab, (3500, 6000), (3500, 7000))
   tab.type("Rope", "5500")
@@ -80,7 +73,7 @@ test "the fences are copied too, and a second copy makes no step" {
 
 test "the allowance is copied, and so is a plan that isn't fit to send" {
   set_time_limit(120s)
-  tab = open_as_friend("/#friend:0,red_emperor-2000-4000-800:4000-7000-4000")
+  tab = open_page(address: "/#friend:0,red_emperor-2000-4000-800:4000-7000-4000")
   tab.click(copy_button)
   expect panel_on(tab) == "My Garden | Lawn in reach 12% | 2.0 m | 0 of 0"
   expect contents(tab).starts_with("The stake is at (1.50, 3.25).")
@@ -91,9 +84,9 @@ test "the allowance is copied, and so is a plan that isn't fit to send" {
 
 test "a grazing in My Garden scores on its own layout, though another tab copies over it" {
   set_time_limit(120s)
-  first = open_as_friend("/")
+  first = open_page()
   for button in ["My Garden", "Let her graze"] { first.click(button) }
-  second = open_as_friend(yard_link)
+  second = open_page(address: yard_link)
   second.click(copy_button)
   first.click("Skip to the end")
   expect text_of(first, "#tufts") == "315 eaten + 1,635 standing = 1,950 tufts"
@@ -108,7 +101,7 @@ test "a grazing in My Garden scores on its own layout, though another tab copies
 
 test "it's offered only while planning in A Friend's Garden" {
   set_time_limit(120s)
-  tab = open_as_friend(yard_link)
+  tab = open_page(address: yard_link)
   for button in ["Let her graze", "Skip to the end"] {
     tab.click(button)
     expect not tab.is_visible(copy_button)
@@ -124,7 +117,7 @@ test "it's offered only while planning in A Friend's Garden" {
 
 test "it's reached and pressed by keys alone, and they can undo it" {
   set_time_limit(120s)
-  tab = open_as_friend(yard_link)
+  tab = open_page(address: yard_link)
   for _ in 0..20 {
     if not tab.is_focused(copy_button) { tab.press("tab") }
   }
@@ -137,7 +130,7 @@ test "it's reached and pressed by keys alone, and they can undo it" {
 
 test "the second half of a double click neither copies nor starts laying out" {
   set_time_limit(120s)
-  tab = open_as_friend(yard_link)
+  tab = open_page(address: yard_link)
   graze_at_once(tab)
   tab.double_click("Try again")
   expect text_of(tab, "h2") == "A Friend's Garden"
@@ -147,7 +140,7 @@ test "the second half of a double click neither copies nor starts laying out" {
 
 test "a borrowed plan is still borrowed in the copy, and sets no best score until it's changed" {
   set_time_limit(120s)
-  tab = open_as_friend(yard_link)
+  tab = open_page(address: yard_link)
   for button in [peek, copy_button] { tab.click(button) }
   tab.reload()
   expect is_borrowed(tab)
@@ -168,7 +161,7 @@ test "a borrowed plan is still borrowed in the copy, and sets no best score unti
 
 test "a copy of one's own plan over the same one, borrowed, is a step that makes it count" {
   set_time_limit(240s)
-  tab = open_as_friend(yard_link)
+  tab = open_page(address: yard_link)
   for button in [peek, copy_button] { tab.click(button) }
   graze_at_once(tab)
   expect text_of(tab, "#score, h3") == "Lawn mown 49% | Ready to send"
@@ -193,7 +186,7 @@ test "a copy of one's own plan over the same one, borrowed, is a step that makes
 
 test "a borrowed copy leaves the same plan one's own, with no step" {
   set_time_limit(120s)
-  tab = open_as_friend(yard_link)
+  tab = open_page(address: yard_link)
   tab.type("Rope", "4200")
   tab.click(copy_button)
   go_to_friends(tab)
@@ -206,7 +199,7 @@ test "a borrowed copy leaves the same plan one's own, with no step" {
 
 test "every verdict on a borrowed plan in My Garden says that no score is kept" {
   set_time_limit(240s)
-  tab = open_as_friend(yard_link)
+  tab = open_page(address: yard_link)
   for button in [peek, copy_button] { tab.click(button) }
   cases = [
     ("4200", "Ready to send"),
@@ -227,9 +220,9 @@ test "every verdict on a borrowed plan in My Garden says that no score is kept" 
 
 test "a copy is a step of its own, even between changes to the rope" {
   set_time_limit(120s)
-  mine = open_as_friend("/")
+  mine = open_page()
   for button in ["My Garden", "Longer rope"] { mine.click(button) }
-  other = open_as_friend(other_link)
+  other = open_page(address: other_link)
   for button in ["Shorter rope", copy_button] { other.click(button) }
   tab = [mine, other][each(0, 1)]
   for button in ["Shorter rope", "Undo"] { tab.click(button) }
@@ -240,7 +233,7 @@ test "a copy is a step of its own, even between changes to the rope" {
 
 test "a copy ends another tab's drag of a bed, which would have gone over it" {
   set_time_limit(120s)
-  (mine, other) = (open_as_friend("/"), open_as_friend(yard_link))
+  (mine, other) = (open_page(), open_page(address: yard_link))
   for button in ["My Garden", "Lay out"] { mine.click(button) }
   start_drag(mine, (5000, 4000), (6000, 4000))
   friends = contents(other)
@@ -251,7 +244,7 @@ test "a copy ends another tab's drag of a bed, which would have gone over it" {
 
 test "a copy can be made and undone when nothing can be saved" {
   set_time_limit(120s)
-  tab = open_as_friend(yard_link)
+  tab = open_page(address: yard_link)
   tab.set_storage_full(true)
   friends = contents(tab)
   tab.click(copy_button)
@@ -266,7 +259,7 @@ test "the fullest garden is copied over 200 steps, and one Undo gives back the l
   walls = List.filled_by(6, i => "wall-{1500 * i}-1500-{1500 * i + 2500}-1750")
   layout = "8,{beds.join(",")},{walls.join(",")},shed-7000-5000-9000-7000"
   fences = List.filled_by(8, i => "-{1000 + 750 * i}-3000-{1250 + 750 * i}-4750")
-  tab = open_as_friend("/#friend:{layout}:2000-2000-5500:12000-2000-5500{fences.join("")}")
+  tab = open_page(address: "/#friend:{layout}:2000-2000-5500:12000-2000-5500{fences.join("")}")
   steps = List.filled_by(200, i => "\"{layout}:{500 + 100 * (i % 100)}-500-7000\"")
   current = "\"3,red_emperor-5000-4000-800:borrowed:1100-2000-4000\""
   tab.store(

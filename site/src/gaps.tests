@@ -1,4 +1,4 @@
-// The marks where a post or a wall's end stops short. The figures are the ticket's.
+// The marks where a post or a wall's end stops short.
 import random { Rng }
 import test_tabs { BrowserTab, role, wait }
 import ./hands {
@@ -77,7 +77,7 @@ fn crowded_lines(count: Int, edit rng: Rng) -> List<Segment> {
   lines
 }
 
-// This is a slow model, from the ticket's words.
+// This is a slow model, from README.md's words for a narrow gap.
 fn short_stops(lines: [Segment]) -> Set<Point> {
   var stops = Set<Point>()
   for other in lines {

@@ -1,14 +1,12 @@
-// Laying out My Garden. The figures are the ticket's.
+// Laying out My Garden.
 import test_tabs { BrowserTab, css, wait }
 import ./hands {
-  add, click_at, color_of, contents, drag, graze_at_once, is_shaded, open_my_garden, pixel_of,
+  add, click_at, color_of, contents, drag, drag_finger, graze_at_once, is_shaded, open_my_garden,
   point, start_drag, text_of,
 }
+import ./samples { one_bed }
 
 with test_tabs
-
-const at_first =
-  "The stake is at (2.00, 4.00). A Red Emperor bed of radius 0.8 m is at (5.00, 4.00)."
 
 fn start_laying_out() -> BrowserTab {
   tab = open_my_garden()
@@ -26,7 +24,7 @@ test "beds, walls and a shed are added, and are planted and grazed round" {
   add(tab, "shed", (7000, 1000), (9000, 2500))
   tab.click("Done")
   expect contents(tab)
-    == at_first
+    == one_bed
       + " A White Dream bed of radius 0.5 m is at (8.50, 6.50)."
       + " A wall runs from (3.50, 2.00) to (3.50, 6.00)."
       + " The shed runs from (7.00, 1.00) to (9.00, 2.50)."
@@ -72,12 +70,12 @@ test "what's held is what's selected, so Delete can't remove something else" {
   start_drag(tab, (2000, 1000), (2000, 2000))
   tab.press("delete")
   tab.pointer_up()
-  expect contents(tab) == at_first
+  expect contents(tab) == one_bed
 }
 
 fn expect_refused(tab: BrowserTab, reason: Str) {
   expect text_of(tab, ".hint .objection") == reason
-  expect contents(tab) == at_first and tab.is_disabled("Undo")
+  expect contents(tab) == one_bed and tab.is_disabled("Undo")
 }
 
 test "an edit that breaks a limit is refused with the reason, and adds no step" {
@@ -120,7 +118,7 @@ test "a bed may be widened until it touches another, or the hedge" {
   tab.click("Wider bed")
   expect text_of(tab, ".hint, #radius") == "A bed can't overlap the hedge. | 0.5 m"
   for _ in 0..4 { tab.click("Undo") }
-  expect contents(tab) == at_first and tab.is_disabled("Undo")
+  expect contents(tab) == one_bed and tab.is_disabled("Undo")
 }
 
 test "a wall is drawn, swung, moved and removed by keys alone" {
@@ -136,7 +134,7 @@ test "a wall is drawn, swung, moved and removed by keys alone" {
   ]
   for (keys, wall) in cases {
     for key in keys.split(' ') { tab.press(key) }
-    expect contents(tab) == at_first + wall
+    expect contents(tab) == one_bed + wall
   }
 }
 
@@ -169,25 +167,18 @@ test "the picture follows a drag, and shows in red where a thing can't go" {
     and color_of(tab, "#scene", 1000, 5000).a == 255
 }
 
-fn touch(tab: BrowserTab, from: (Int, Int), to: (Int, Int)) {
-  (start, end) = (pixel_of(tab, from.0, from.1), pixel_of(tab, to.0, to.1))
-  tab.finger_down(css(".board"), start.0, start.1)
-  tab.finger_move(css(".board"), end.0, end.1)
-  tab.finger_up()
-}
-
 test "on a phone, a finger lays it out, with the controls on the screen" {
   set_time_limit(120s)
   tab = start_laying_out()
   tab.resize(390, 800)
   tab.tap("Add a shed")
-  touch(tab, (7000, 1000), (8000, 2000))
-  touch(tab, (7500, 1500), (8500, 1500))
-  touch(tab, (9000, 2000), (10_000, 3000))
-  touch(tab, (5000, 4000), (5000, 4000))
+  drag_finger(tab, (7000, 1000), (8000, 2000))
+  drag_finger(tab, (7500, 1500), (8500, 1500))
+  drag_finger(tab, (9000, 2000), (10_000, 3000))
+  drag_finger(tab, (5000, 4000), (5000, 4000))
   tab.tap("Narrower bed")
   expect contents(tab)
-    == at_first.replace("0.8", "0.7") + " The shed runs from (8.00, 1.00) to (10.00, 3.00)."
+    == one_bed.replace("0.8", "0.7") + " The shed runs from (8.00, 1.00) to (10.00, 3.00)."
   done = tab.bounding_box("Done")
   expect tab.bounding_box(css("#name")).y >= 0.0 and done.y + done.height <= 800.0
   expect not tab.overflows_horizontally(css("html"))
@@ -214,16 +205,16 @@ test "a grazing keeps its layout, and scores there, though another tab changes i
   second.click("Wider bed")
   first.click("Skip to the end")
   expect text_of(first, "#tufts") == "315 eaten + 1,635 standing = 1,950 tufts"
-  expect contents(first) == at_first
+  expect contents(first) == one_bed
 
   first.click("Try again")
   for tab in [first, second] {
-    expect contents(tab) == at_first.replace("0.8", "0.9") and text_of(tab, "#score small") == ""
+    expect contents(tab) == one_bed.replace("0.8", "0.9") and text_of(tab, "#score small") == ""
   }
 
   first.click("Undo")
   for tab in [first, second] {
-    expect contents(tab) == at_first and text_of(tab, "#score small") == "(best 16%)"
+    expect contents(tab) == one_bed and text_of(tab, "#score small") == "(best 16%)"
   }
 }
 

@@ -1,17 +1,15 @@
 // When a message ends, and whether what it says of Undo is true.
 import test_tabs { BrowserTab, role }
-import ./copying { go_to_friends }
-import ./hands { contents, is_borrowed, text_of }
-import ./sending { open_as_friend, yard_link }
+import ./hands { contents, go_to_friends, is_borrowed, open_page, text_of }
+import ./samples { usual_hint, yard_link }
 
 with test_tabs
 
-const usual_hint = "Drag across the grass to draw a fence, or click it to set the stake there."
 const bare_link = "/#friend:0,red_emperor-2000-4000-800:4000-7000-4000"
 
 test "the message about a copy doesn't follow the player back to A Friend's Garden" {
   set_time_limit(120s)
-  tab = open_as_friend(yard_link)
+  tab = open_page(address: yard_link)
   tab.type("Rope", "4000")
   tab.click("Copy to My Garden")
   go_to_friends(tab)
@@ -20,7 +18,7 @@ test "the message about a copy doesn't follow the player back to A Friend's Gard
 
 test "a link promises Undo only if its layout was there already, and Undo ends the promise" {
   set_time_limit(120s)
-  tab = open_as_friend(each("/", yard_link))
+  tab = open_page(address: each("/", yard_link))
   tab.visit("{bare_link}:3000-7000-4000")
   expect text_of(tab, ".hint") == "This garden and plan came from a link."
   expect text_of(tab, "#score b, #rope-length") == "36% | 3.0 m" and is_borrowed(tab)
@@ -34,7 +32,7 @@ test "a link promises Undo only if its layout was there already, and Undo ends t
 test "the order of a layout's things, and the gardener's plan, don't make it a different one" {
   set_time_limit(120s)
   beds = ["ballerina-1000-1000-500", "ballerina-9000-1000-500"]
-  tab = open_as_friend("/#friend:0,{beds.join(",")}:4000-5000-7000")
+  tab = open_page(address: "/#friend:0,{beds.join(",")}:4000-5000-7000")
   tab.visit("/#friend:0,{beds.reversed().join(",")}:4500-5000-7000:3000-5000-7000")
   expect text_of(tab, ".hint") == "This plan came from a link. Undo brings yours back."
 }
@@ -63,7 +61,7 @@ fn Sequel.bring_about(self, tab: BrowserTab) {
     :redo => tab.press("ctrl+shift+z")
     :change_garden => tab.click("The Avenue")
     :other_tab => {
-      other = open_as_friend("/")
+      other = open_page()
       other.press("]")
       other.close()
     }
@@ -74,7 +72,7 @@ fn garden_on(tab: BrowserTab) -> Text { "{text_of(tab, "h2, #rope-length")} {con
 
 test "whatever comes after a message, Undo does what it says for as long as it shows" {
   set_time_limit(240s)
-  (tab, arrival) = (open_as_friend("/"), each(Arrival.all))
+  (tab, arrival) = (open_page(), each(Arrival.all))
   for i, sequel in Sequel.all {
     tab.visit(yard_link)
     tab.type("Rope", "{1000 + 200 * i}")
@@ -97,7 +95,7 @@ test "whatever comes after a message, Undo does what it says for as long as it s
 
 test "any message ends with Undo, Redo or a change of garden, and others outlast an edit" {
   set_time_limit(120s)
-  tab = open_as_friend(yard_link)
+  tab = open_page(address: yard_link)
   for sequel in [Sequel.lengthen, :undo, :redo, :change_garden] {
     tab.click(role(:button, "Copy a link to this plan"))
     sequel.bring_about(tab)

@@ -1,4 +1,4 @@
-// Playing in My Garden. The figures are the ticket's.
+// Playing in My Garden.
 import test_tabs { css, open_blank_tab }
 import ./hands { click_at, graze_at_once, open_my_garden, shows_stake, text_of }
 

@@ -2,7 +2,7 @@
 import test_tabs { BrowserTab, css, role }
 import ./hands { click_at, graze_at_once, open_touch_screen }
 import ./rules/levels
-import ./sending { yard_link }
+import ./samples { yard_link }
 
 with test_tabs
 

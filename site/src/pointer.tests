@@ -1,19 +1,9 @@
 // Fingers that scroll or pinch, and so shouldn't edit.
 import random
 import test_tabs { BrowserTab, css }
-import ./hands { contents, open_touch_screen, pixel_of, text_of }
+import ./hands { contents, drag_finger, open_touch_screen, pixel_of, put_down, slide, text_of }
 
 with test_tabs
-
-fn put_down(tab: BrowserTab, finger: Int, x: Int, y: Int) {
-  (left, top) = pixel_of(tab, x, y)
-  tab.finger_down(css(".board"), left, top, finger: finger)
-}
-
-fn slide(tab: BrowserTab, finger: Int, x: Int, y: Int) {
-  (left, top) = pixel_of(tab, x, y)
-  tab.finger_move(css(".board"), left, top, finger: finger)
-}
 
 // The first finger is down already.
 fn pinch(tab: BrowserTab, lifted_first: Int) {
@@ -39,9 +29,7 @@ test "a pinch changes nothing, even after a drag of the stake, and then one fing
     expect contents(tab) == before and tab.is_disabled("Undo")
   }
 
-  put_down(tab, 1, 1000, 7000)
-  slide(tab, 1, 3000, 7000)
-  tab.finger_up()
+  drag_finger(tab, (1000, 7000), (3000, 7000))
   expect contents(tab) == before + " A fence runs from (1.00, 7.00) to (3.00, 7.00)."
 }
 

@@ -1,30 +1,17 @@
-// Sending a garden to a friend. The figures are the ticket's.
-import test_tabs { BrowserTab, css, open_blank_tab, open_tab }
+// Sending a garden to a friend.
+import test_tabs { BrowserTab, css, open_blank_tab }
 import ./hands {
-  click_at, contents, drag, graze_at_once, is_borrowed, open_garden, open_my_garden, text_of,
+  best_on, click_at, contents, drag, graze_at_once, is_borrowed, link_from, open_garden,
+  open_my_garden, open_page, targets_on, text_of, win_silver,
 }
+import ./samples { one_bed, other_link, peek, yard, yard_link }
 
 with test_tabs
 
-const copy_link = "Copy a link to this plan"
-const peek = "Show the gardener's plan"
 const chewed = "The goat seems to have chewed that link."
 
-// landscaper.tests lays this out by hand, and mows 49% of it.
-pub const yard = "2,red_emperor-5000-4000-800,white_dream-8500-6500-500,wall-3500-2000-3500-6000,shed-7000-1000-9000-2500"
-pub const yard_link = "/#friend:{yard}:4200-2000-4000"
-pub const other_link = "/#friend:2,red_emperor-2000-4000-800:4000-7000-4000"
-
-pub fn link_from(tab: BrowserTab) -> Text {
-  tab.click(copy_link)
-  "/#{(tab.copied() else "").cut('#').1 else panic("no link was copied")}"
-}
-
-pub fn open_as_friend(link: Str) -> BrowserTab {
-  tab = open_tab(link, browser: "friend")
-  tab.set_frame_rate(1)
-  tab
-}
+// The friend has a browser of their own, which shares nothing with the maker's.
+fn open_as_friend(link: Str) -> BrowserTab { open_page(address: link, browser: "friend") }
 
 fn open_as_maker() -> BrowserTab {
   tab = open_blank_tab()
@@ -39,26 +26,12 @@ fn open_as_maker() -> BrowserTab {
   tab
 }
 
-pub fn targets_on(tab: BrowserTab) -> Text { text_of(tab, ".targets li").replace(" | ", ", ") }
-
-pub fn best_on(tab: BrowserTab) -> Text {
-  "{tab.name_of(css("nav [aria-pressed=true]"))} {text_of(tab, "#score small")}".trim()
-}
-
-pub fn win_silver(tab: BrowserTab) {
-  tab.type("Rope", "4000")
-  graze_at_once(tab)
-  expect text_of(tab, "#score, h3, #tufts")
-    == "Lawn mown (best 45%) 45% | Silver rosette! | 835 eaten + 1,002 standing = 1,837 tufts"
-  expect not tab.is_visible("Next garden")
-}
-
 test "no link is copied until the plan is fit to send, and then she needn't have grazed" {
   set_time_limit(120s)
   tab = open_my_garden()
   for rope in ["1500", "2400"] {
     tab.type("Rope", rope)
-    tab.click(copy_link)
+    tab.click("Copy a link to this plan")
     expect text_of(tab, ".hint") == "Mow at least 10% and spare every tulip first."
     expect tab.copied() is none
   }
@@ -87,8 +60,7 @@ test "a friend gets the layout and its targets, and sees the sender's plan only 
   win_silver(friend)
 
   friend.click("My Garden")
-  expect contents(friend)
-    == "The stake is at (2.00, 4.00). A Red Emperor bed of radius 0.8 m is at (5.00, 4.00)."
+  expect contents(friend) == one_bed
   expect best_on(friend) == "My Garden" and friend.is_disabled("Undo")
 }
 
@@ -159,10 +131,10 @@ test "a link whose last plan is chewed doesn't bring its garden either" {
 
 test "a grazing scores on its own layout, though another tab opens a newer link" {
   set_time_limit(120s)
-  first = open_as_friend(yard_link)
+  first = open_page(address: yard_link)
   first.type("Rope", "4000")
   first.click("Let her graze")
-  second = open_as_friend(other_link)
+  second = open_page(address: other_link)
   first.click("Skip to the end")
   expect text_of(first, "h3") == "Silver rosette!"
   expect best_on(first) == "A Friend's Garden, silver (best 45%)"

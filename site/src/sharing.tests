@@ -1,5 +1,5 @@
 import test_tabs
-import ./hands { drag, open_garden, shows_post, text_of }
+import ./hands { drag, link_from, open_garden, shows_post, text_of }
 
 with test_tabs
 
@@ -7,10 +7,7 @@ test "a link carries the garden and the plan to another browser" {
   tab = open_garden()
   tab.click("The Avenue")
   drag(tab, (1000, 7000), (3000, 7000))
-  tab.click("Copy a link to this plan")
-  (_, some(fragment)) = (tab.copied() else "").cut('#') else panic("no link was copied")
-
-  friend = test_tabs.open_tab("/#{fragment}", browser: "friend")
+  friend = test_tabs.open_tab(link_from(tab), browser: "friend")
   expect text_of(friend, "h2") == "The Avenue" and shows_post(friend, 3000, 7000)
 }
 

@@ -1,8 +1,8 @@
 // Random visits to My Garden and A Friend's Garden in two tabs, compared with a list of the steps
 // that each has had, and of the best score on each layout.
 import random
-import test_tabs { BrowserTab, css }
-import ./hands { graze_at_once, is_borrowed, open_garden, text_of }
+import test_tabs { BrowserTab }
+import ./hands { go_to_friends, go_to_garden, graze_at_once, is_borrowed, open_garden, text_of }
 
 with test_tabs
 
@@ -60,7 +60,7 @@ fn Model.copy_over(edit self, step: Step, tab: BrowserTab) {
 
 fn Model.make(edit self, move: Move, tab: BrowserTab) {
   if move == :lay_out { tab.click("My Garden") }
-  if move == :copy_over { tab.click(css("nav button:nth-child(10)")) }
+  if move == :copy_over { go_to_friends(tab) }
   if move is :link | :reply {
     @sent = 5 - @sent
     tab.visit(link_to(@sent) + (if move == :reply { ":2200-2000-4000" } else { "" }))
@@ -104,7 +104,7 @@ fn Model.make(edit self, move: Move, tab: BrowserTab) {
       if not step.is_borrowed { @bests[layout] = max(percent, @bests.get(layout) else 0) }
       tab.click("Try again")
     }
-    :change_garden => tab.click(css("nav button:nth-child({if garden is none { 10 } else { 9 }})"))
+    :change_garden => go_to_garden(tab, if garden is none { 10 } else { 9 })
     :reload => tab.reload()
   }
 }

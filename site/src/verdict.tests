@@ -1,10 +1,11 @@
 // What a borrowed plan wins, which is nothing.
 import test_tabs { BrowserTab, becomes_true, css }
-import ./hands { click_at, graze_at_once, is_borrowed, open_garden, shows_stake, text_of }
+import ./hands {
+  click_at, graze_at_once, is_borrowed, link_from, open_garden, shows_stake, text_of,
+}
+import ./samples { peek }
 
 with test_tabs
-
-const peek = "Show the gardener's plan"
 
 fn expect_would_win(tab: BrowserTab, prize: Str) {
   expect text_of(tab, "h3, .verdict p")
@@ -110,9 +111,7 @@ test "a link to the player's own plan leaves it theirs" {
   first = open_garden()
   first.click(peek)
   click_at(first, 1750, 7750)
-  first.click("Copy a link to this plan")
-  (_, some(fragment)) = (first.copied() else "").cut('#') else panic("no link was copied")
-  second = open_garden(address: "/#{fragment}")
+  second = open_garden(address: link_from(first))
   expect not is_borrowed(first) and not is_borrowed(second)
   graze_at_once(second)
   expect text_of(second, "#score, h3") == "Lawn mown (best 77%) 77% | Gold rosette!"

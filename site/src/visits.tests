@@ -2,8 +2,11 @@
 // whose it was.
 import random { Rng }
 import test_tabs { BrowserTab, css }
-import ./hands { click_at, graze_at_once, is_borrowed, open_garden, text_of }
+import ./hands {
+  click_at, go_to_garden, graze_at_once, is_borrowed, link_from, open_garden, text_of,
+}
 import ./rules/levels { Level }
+import ./samples { peek }
 
 with test_tabs
 
@@ -19,9 +22,6 @@ fn plan_on(tab: BrowserTab) -> Text {
 }
 
 fn step_on(tab: BrowserTab) -> Step { Step { plan: plan_on(tab), is_borrowed: is_borrowed(tab) } }
-
-// A garden's button has its rosette in its name too.
-fn open(tab: BrowserTab, garden: Int) { tab.click(css("nav button:nth-child({garden + 1})")) }
 
 fn garden_on(tab: BrowserTab) -> Int {
   title = text_of(tab, "h2")
@@ -75,10 +75,7 @@ fn shuffled_moves(edit rng: Rng) -> List<Move> {
 fn make_edit(tab: BrowserTab, change: Edit, garden: Level, edit rng: Rng) {
   match change {
     :link => tab.visit("/#{garden.id}:{500 + 100 * rng.below(100)}-500-500")
-    :same_link => {
-      tab.click("Copy a link to this plan")
-      tab.visit("/#{(tab.copied() else "").cut('#').1 else panic("no link was copied")}")
-    }
+    :same_link => tab.visit(link_from(tab))
     :move_stake => click_at(tab, 500 + 1000 * rng.below(4), 5000)
     :peek => tab.click("Show the gardener's plan")
     :start_over => tab.click("Start this garden over")
@@ -94,7 +91,7 @@ test "both tabs show a garden's latest plan, only one's own scores, and Undo lea
   var rng = random.new(u64(each(0..3))), trails = List<Trail>()
   tabs = [open_garden(), open_garden()]
   for i in 0..gardens.size {
-    open(tabs[0], i)
+    go_to_garden(tabs[0], i + 1)
     trails.push(Trail { steps: [Step { plan: plan_on(tabs[0]) }] })
   }
 
@@ -104,7 +101,7 @@ test "both tabs show a garden's latest plan, only one's own scores, and Undo lea
     here = garden_on(tab)
     edit trail = trails[here]
     match move {
-      :change_garden => open(tab, 1 - here)
+      :change_garden => go_to_garden(tab, if here == 0 { 2 } else { 1 })
       :reload => tab.reload()
       :graze => trail.graze(tab)
       :undo => {
@@ -125,7 +122,7 @@ test "both tabs show a garden's latest plan, only one's own scores, and Undo lea
   }
 
   for i, trail in trails {
-    open(tabs[0], i)
+    go_to_garden(tabs[0], i + 1)
     for step in reverse trail.steps[..=trail.at] {
       expect step_on(tabs[0]) == step
       tabs[0].press("ctrl+z")
