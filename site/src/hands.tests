@@ -112,6 +112,14 @@ pub fn best_on(tab: BrowserTab) -> Text {
   "{tab.name_of(css("nav [aria-pressed=true]"))} {text_of(tab, "#score small")}".trim()
 }
 
+pub fn percent_on(tab: BrowserTab) -> Int {
+  text_of(tab, "#score b").replace("%", "").to_int() else panic("there's no percentage")
+}
+
+pub fn expect_best(tab: BrowserTab, best: Int?) {
+  expect text_of(tab, "#score small") == (best.map(percent => "(best {percent}%)") else "")
+}
+
 // What the picture's name says is in the garden, after its opening words.
 pub fn contents(tab: BrowserTab) -> Text {
   tab.name_of(css(".board")).cut_text("top left. ").1 else panic("the picture has no name")
@@ -120,6 +128,12 @@ pub fn contents(tab: BrowserTab) -> Text {
 pub fn add(tab: BrowserTab, thing: Str, from: (Int, Int), to: (Int, Int)) {
   tab.click("Add a {thing}")
   drag(tab, from, to)
+}
+
+// Escape ends the run of changes to the rope, so that each is a step. The first press may only
+// close a tooltip.
+pub fn step_rope(tab: BrowserTab, key: Str) {
+  for pressed in [key, "escape", "escape"] { tab.press(pressed) }
 }
 
 pub fn graze_at_once(tab: BrowserTab) {

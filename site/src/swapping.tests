@@ -2,14 +2,17 @@
 // that each has had, and of the best score on each layout.
 import random
 import test_tabs { BrowserTab }
-import ./hands { go_to_friends, go_to_garden, graze_at_once, is_borrowed, open_garden, text_of }
+import ./hands {
+  expect_best, go_to_friends, go_to_garden, graze_at_once, is_borrowed, open_garden, percent_on,
+  step_rope, text_of,
+}
+import ./trail { Trail, Trail, Trail, Trail, Trail, Trail }
 
 with test_tabs
 
 // These layouts differ only in their allowance. So My Garden often has the same one as the friend's
 // garden, and often comes back to one that it has had.
 type Step { allowance: Int, rope: Int = 2000, is_borrowed: Bool = false }
-type Trail { steps: List<Step>, at: Int = 0 }
 
 type Move =
   | lay_out
@@ -26,7 +29,7 @@ type Move =
 
 type Model {
   // A garden goes by the allowance that it was sent with, and My Garden by none.
-  trails: Map<Int?, Trail> = Map(),
+  trails: Map<Int?, Trail<Step>> = Map(),
   bests: Map<(Bool, Int), Int> = Map(),
   sent: Int = 2,
 }
@@ -41,17 +44,10 @@ fn Model.garden_on(self, tab: BrowserTab) -> Int? {
   if is_in_mine(tab) { none } else { @sent }
 }
 
-fn Trail.add(edit self, step: Step) {
-  if step == @steps[@at] { return }
-  @steps.truncate(@at + 1)
-  @steps.push(step)
-  @at += 1
-}
-
 fn Model.copy_over(edit self, step: Step, tab: BrowserTab) {
   tab.click("Copy to My Garden")
   edit mine = @trails.get(none) else panic("there's no My Garden")
-  before = copy mine.steps[mine.at]
+  before = mine.current()
   is_new = (before.allowance, before.rope) != (step.allowance, step.rope)
     or (before.is_borrowed and not step.is_borrowed)
   if is_new { mine.add(step) }
@@ -68,7 +64,7 @@ fn Model.make(edit self, move: Move, tab: BrowserTab) {
 
   garden = @garden_on(tab)
   edit trail = @trails.get_or_insert(garden, Trail { steps: [] })
-  step = copy trail.steps[trail.at]
+  step = trail.current()
   match move {
     :link => {}
     :reply => if step.rope != 2200 { trail.add(Step { ..step, rope: 2200, is_borrowed: true }) }
@@ -78,28 +74,19 @@ fn Model.make(edit self, move: Move, tab: BrowserTab) {
       for button in ["Lay out", change, "Done"] { tab.click(button) }
       trail.add(Step { ..step, allowance: 5 - step.allowance })
     }
-
-    // Escape ends the run of changes to the rope. The first press may only close a tooltip.
     :shorten => {
-      for key in ["[", "escape", "escape"] { tab.press(key) }
+      step_rope(tab, "[")
       trail.add(Step { ..step, rope: step.rope - 100 })
     }
     :start_over => {
       tab.click("Start this garden over")
       trail.add(Step { allowance: step.allowance })
     }
-    :undo => {
-      tab.press("ctrl+z")
-      trail.at = max(trail.at - 1, 0)
-    }
-    :redo => {
-      tab.press("ctrl+shift+z")
-      trail.at = min(trail.at + 1, trail.steps.size - 1)
-    }
+    :undo => trail.undo(tab)
+    :redo => trail.redo(tab)
     :graze => {
       graze_at_once(tab)
-      percent =
-        text_of(tab, "#score b").replace("%", "").to_int() else panic("there's no percentage")
+      percent = percent_on(tab)
       layout = (garden is none, step.allowance)
       if not step.is_borrowed { @bests[layout] = max(percent, @bests.get(layout) else 0) }
       tab.click("Try again")
@@ -112,13 +99,11 @@ fn Model.make(edit self, move: Move, tab: BrowserTab) {
 fn Model.expect_on(self, tab: BrowserTab) {
   garden = @garden_on(tab)
   trail = @trails.get(garden) else panic("there's no such garden")
-  step = trail.steps[trail.at]
+  step = trail.current()
   expect text_of(tab, "#fences-left") == "{step.allowance} of {step.allowance}"
   expect tab.value("Rope") == "{step.rope}" and is_borrowed(tab) == step.is_borrowed
-  best = @bests.get((garden is none, step.allowance))
-  expect text_of(tab, "#score small") == (best.map(percent => "(best {percent}%)") else "")
-  expect tab.is_enabled("Undo") == (trail.at > 0)
-  expect tab.is_enabled("Redo") == (trail.at < trail.steps.size - 1)
+  expect_best(tab, @bests.get((garden is none, step.allowance)))
+  trail.expect_buttons_on(tab)
 }
 
 test "each layout keeps its own steps and best score in both tabs, and no link changes My Garden" {

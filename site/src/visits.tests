@@ -3,15 +3,17 @@
 import random { Rng }
 import test_tabs { BrowserTab, css }
 import ./hands {
-  click_at, go_to_garden, graze_at_once, is_borrowed, link_from, open_garden, text_of,
+  click_at, expect_best, go_to_garden, graze_at_once, is_borrowed, link_from, open_garden,
+  percent_on, step_rope, text_of,
 }
 import ./rules/levels { Level }
 import ./samples { peek }
+import ./trail { Trail, Trail, Trail, Trail, Trail, Trail }
 
 with test_tabs
 
 type Step { plan: Text, is_borrowed: Bool = false }
-type Trail { steps: List<Step>, at: Int = 0, best: Int? = none }
+type Model { trail: Trail<Step>, best: Int? = none }
 type Edit = link | same_link | peek | start_over | lengthen | move_stake
 type Move = change(Edit) | graze | undo | redo | change_garden | reload
 
@@ -28,9 +30,9 @@ fn garden_on(tab: BrowserTab) -> Int {
   gardens.find_where(garden => garden.title == title) else panic("it's in another garden")
 }
 
-fn Trail.add(edit self, plan: Str, made_by: Edit) {
-  before = copy @steps[@at]
-  step = Step {
+fn Model.add(edit self, plan: Str, made_by: Edit) {
+  before = @trail.current()
+  @trail.add(Step {
     plan,
     is_borrowed: match made_by {
       :start_over => false
@@ -39,29 +41,23 @@ fn Trail.add(edit self, plan: Str, made_by: Edit) {
       :lengthen => before.is_borrowed
       :move_stake => false
     },
-  }
-
-  if step == before { return }
-  @steps.truncate(@at + 1)
-  @steps.push(step)
-  @at += 1
+  })
 }
 
-fn Trail.graze(edit self, tab: BrowserTab) {
+fn Model.graze(edit self, tab: BrowserTab) {
   graze_at_once(tab)
-  percent = text_of(tab, "#score b").replace("%", "").to_int() else panic("there's no percentage")
-  if not @steps[@at].is_borrowed and text_of(tab, "#lost b") == "None" {
+  percent = percent_on(tab)
+  if not @trail.current().is_borrowed and text_of(tab, "#lost b") == "None" {
     @best = max(percent, @best else 0)
   }
 
   tab.click("Try again")
 }
 
-fn Trail.expect_on(self, tab: BrowserTab) {
-  expect step_on(tab) == @steps[@at]
-  expect text_of(tab, "#score small") == (@best.map(best => "(best {best}%)") else "")
-  expect tab.is_enabled("Undo") == (@at > 0)
-  expect tab.is_enabled("Redo") == (@at < @steps.size - 1)
+fn Model.expect_on(self, tab: BrowserTab) {
+  expect step_on(tab) == @trail.current()
+  expect_best(tab, @best)
+  @trail.expect_buttons_on(tab)
 }
 
 // Every move comes up twice, in any order.
@@ -79,51 +75,42 @@ fn make_edit(tab: BrowserTab, change: Edit, garden: Level, edit rng: Rng) {
     :move_stake => click_at(tab, 500 + 1000 * rng.below(4), 5000)
     :peek => tab.click("Show the gardener's plan")
     :start_over => tab.click("Start this garden over")
-
-    // Escape ends the run of changes to the rope, so that each is a step. The first press may only
-    // close a tooltip.
-    :lengthen => for key in ["]", "escape", "escape"] { tab.press(key) }
+    :lengthen => step_rope(tab, "]")
   }
 }
 
 test "both tabs show a garden's latest plan, only one's own scores, and Undo leads back to each" {
   set_time_limit(240s)
-  var rng = random.new(u64(each(0..3))), trails = List<Trail>()
+  var rng = random.new(u64(each(0..3))), models = List<Model>()
   tabs = [open_garden(), open_garden()]
   for i in 0..gardens.size {
     go_to_garden(tabs[0], i + 1)
-    trails.push(Trail { steps: [Step { plan: plan_on(tabs[0]) }] })
+    models.push(Model { trail: Trail { steps: [Step { plan: plan_on(tabs[0]) }] } })
   }
 
   for move in shuffled_moves(edit rng) {
     tab = tabs[rng.below(tabs.size)]
     tab.set_frame_rate(1)
     here = garden_on(tab)
-    edit trail = trails[here]
+    edit model = models[here]
     match move {
       :change_garden => go_to_garden(tab, if here == 0 { 2 } else { 1 })
       :reload => tab.reload()
-      :graze => trail.graze(tab)
-      :undo => {
-        tab.press("ctrl+z")
-        trail.at = max(trail.at - 1, 0)
-      }
-      :redo => {
-        tab.press("ctrl+shift+z")
-        trail.at = min(trail.at + 1, trail.steps.size - 1)
-      }
+      :graze => model.graze(tab)
+      :undo => model.trail.undo(tab)
+      :redo => model.trail.redo(tab)
       :change(change) => {
         make_edit(tab, change, gardens[here], edit rng)
-        trail.add(plan_on(tab), change)
+        model.add(plan_on(tab), change)
       }
     }
 
-    for either in tabs { trails[garden_on(either)].expect_on(either) }
+    for either in tabs { models[garden_on(either)].expect_on(either) }
   }
 
-  for i, trail in trails {
+  for i, model in models {
     go_to_garden(tabs[0], i + 1)
-    for step in reverse trail.steps[..=trail.at] {
+    for step in reverse model.trail.steps[..=model.trail.at] {
       expect step_on(tabs[0]) == step
       tabs[0].press("ctrl+z")
     }
