@@ -1,8 +1,6 @@
 // The counts of tufts and tulips here were worked out by a separate program.
 import test_tabs { becomes_true, css, wait }
-import ./hands {
-  click_at, color_of, drag, graze_at_once, looks_mown, open_garden, shows_stake, text_of,
-}
+import ./hands { click_at, color_of, graze_at_once, looks_mown, open_garden, shows_stake, text_of }
 
 with test_tabs
 
@@ -47,43 +45,6 @@ test "the plan is fixed while she's loose, and the lawn grows back for another t
   tab.click("Try again")
   expect shows_stake(tab, 2750, 4000) and not looks_mown(tab, 2000, 4000)
   expect text_of(tab, "#score") == "Lawn in reach (best 34%) 34%"
-}
-
-test "a good plan, drawn by hand, wins gold" {
-  tab = open_garden()
-  tab.click("Remove last")
-  drag(tab, (6000, 2000), (6000, 4000))
-  drag(tab, (8000, 4000), (6000, 4000))
-  click_at(tab, 2000, 7750)
-  tab.type("Rope", "7800")
-  graze_at_once(tab)
-  expect text_of(tab, "#score, h3") == "Lawn mown (best 80%) 80% | Gold rosette!"
-}
-
-test "the verdict gives the rosette that's won, and what the next would take" {
-  set_time_limit(120s)
-  tab = open_garden()
-  tab.click("Show the gardener's plan")
-
-  // Moving the stake and moving it back makes the plan the player's own.
-  click_at(tab, 1000, 7000)
-  click_at(tab, 2000, 7750)
-
-  // These mow 61.6%, 63.0%, 69.9%, 71.5% and 78.3%, where the targets are 62%, 70% and 77%.
-  cases: List<(Text, Text, Text)> = [
-    ("6600", "", "Still rather shaggy Another 1% would win bronze."),
-    ("6700", ", bronze", "Bronze rosette! Another 7% would win silver."),
-    ("7200", ", bronze", "Bronze rosette! Another 1% would win silver."),
-    ("7300", ", silver", "Silver rosette! Another 6% would win gold."),
-    ("7700", ", gold", "Gold rosette! The gardener is thinking of selling the mower."),
-  ]
-  for (rope, award, verdict) in cases {
-    tab.type("Rope", rope)
-    graze_at_once(tab)
-    expect text_of(tab, ".verdict") == verdict and tab.is_visible("The Cottage Lawn{award}")
-    expect tab.is_visible("Next garden") == not award.is_empty()
-    tab.click("Try again")
-  }
 }
 
 test "a double click doesn't skip the show" {

@@ -1,144 +1,43 @@
-// What a borrowed plan wins, which is nothing.
-import test_tabs { BrowserTab, becomes_true, css }
-import ./hands {
-  click_at, graze_at_once, is_borrowed, link_from, open_garden, shows_stake, text_of,
-}
-import ./samples { peek }
+// The verdict on a plan of the player's own in the gardener's gardens. borrowing.tests has those on
+// a borrowed plan, and my_garden.tests has My Garden's.
+import test_tabs
+import ./hands { click_at, drag, graze_at_once, open_garden, text_of }
 
 with test_tabs
 
-fn expect_would_win(tab: BrowserTab, prize: Str) {
-  expect text_of(tab, "h3, .verdict p")
-    == "A borrowed plan | It would win {prize}. Move the stake or a fence to make it yours."
-  expect tab.count(css(".verdict .ribbon")) == 0
+test "a good plan, drawn by hand, wins gold" {
+  tab = open_garden()
+  tab.click("Remove last")
+  drag(tab, (6000, 2000), (6000, 4000))
+  drag(tab, (8000, 4000), (6000, 4000))
+  click_at(tab, 2000, 7750)
+  tab.type("Rope", "7800")
+  graze_at_once(tab)
+  expect text_of(tab, "#score, h3") == "Lawn mown (best 80%) 80% | Gold rosette!"
 }
 
-fn expect_no_best(tab: BrowserTab) {
-  expect tab.count(css("#score small, nav .ribbon")) == 0 and tab.stored(:local, "best") is none
-}
-
-test "the gardener's plan is grazed like any other, and leads on, but wins nothing" {
+test "the verdict gives the rosette that's won, and what the next would take" {
   set_time_limit(120s)
   tab = open_garden()
-  tab.click(peek)
-  expect is_borrowed(tab)
-  tab.click("Let her graze")
-  match each("watched", "skipped") {
-    "skipped" => tab.click("Skip to the end")
-    else => expect becomes_true(60s, () => tab.is_visible("Try again"))
-  }
+  tab.click("Show the gardener's plan")
 
-  expect text_of(tab, "#score, #tufts")
-    == "Lawn mown 80% | 1,564 eaten + 388 standing = 1,952 tufts"
-  expect_would_win(tab, "gold")
-  expect_no_best(tab)
-  expect tab.is_visible("Next garden")
-}
+  // Moving the stake and moving it back makes the plan the player's own.
+  click_at(tab, 1000, 7000)
+  click_at(tab, 2000, 7750)
 
-test "a borrowed plan wins nothing with another rope either, even after a reload" {
-  set_time_limit(120s)
-  tab = open_garden()
-  tab.click(peek)
-  tab.click("Shorter rope")
-  tab.reload()
-  cases: List<(Text, Int, Text)> = [
-    ("7700", 78, "gold"),
-    ("7300", 71, "silver"),
-    ("6700", 63, "bronze"),
-    ("6600", 61, "no rosette"),
+  // These mow 61.6%, 63.0%, 69.9%, 71.5% and 78.3%, where the targets are 62%, 70% and 77%.
+  cases: List<(Text, Text, Text)> = [
+    ("6600", "", "Still rather shaggy Another 1% would win bronze."),
+    ("6700", ", bronze", "Bronze rosette! Another 7% would win silver."),
+    ("7200", ", bronze", "Bronze rosette! Another 1% would win silver."),
+    ("7300", ", silver", "Silver rosette! Another 6% would win gold."),
+    ("7700", ", gold", "Gold rosette! The gardener is thinking of selling the mower."),
   ]
-  expect tab.value("Rope") == "7700"
-  for (rope, percent, prize) in cases {
+  for (rope, award, verdict) in cases {
     tab.type("Rope", rope)
     graze_at_once(tab)
-    expect text_of(tab, "#score") == "Lawn mown {percent}%"
-    expect_would_win(tab, prize)
-    expect_no_best(tab)
-    expect tab.is_visible("Next garden") == (prize != "no rosette")
+    expect text_of(tab, ".verdict") == verdict and tab.is_visible("The Cottage Lawn{award}")
+    expect tab.is_visible("Next garden") == not award.is_empty()
     tab.click("Try again")
   }
-}
-
-test "it counts once the stake is moved, and Undo makes it borrowed again" {
-  set_time_limit(120s)
-  tab = open_garden()
-  tab.click(peek)
-  click_at(tab, 6750, 3250)
-  expect is_borrowed(tab) and text_of(tab, ".hint") == "The stake has to go in the grass."
-  click_at(tab, 1750, 7750)
-  expect not is_borrowed(tab)
-  graze_at_once(tab)
-  expect text_of(tab, "#score, h3, #tufts")
-    == "Lawn mown (best 77%) 77% | Gold rosette! | 1,510 eaten + 442 standing = 1,952 tufts"
-  expect tab.count(css(".verdict .ribbon, nav .ribbon")) == 2
-
-  tab.click("Try again")
-  tab.click("Undo")
-  graze_at_once(tab)
-  expect text_of(tab, "#score") == "Lawn mown (best 77%) 80%"
-  expect_would_win(tab, "gold")
-}
-
-test "a link's plan sets no best score, and on a later visit Undo and Redo know whose each is" {
-  set_time_limit(120s)
-  tab = open_garden(address: "/#cottage:2200-500-500")
-  graze_at_once(tab)
-  expect text_of(tab, "#score, #tufts") == "Lawn mown 7% | 155 eaten + 1,797 standing = 1,952 tufts"
-  expect_would_win(tab, "no rosette")
-  expect_no_best(tab)
-
-  tab.click("Try again")
-  tab.reload()
-  tab.click("Undo")
-  expect text_of(tab, "#rope-length") == "4.0 m" and not is_borrowed(tab)
-  tab.click("Redo")
-  expect text_of(tab, "#rope-length") == "2.2 m" and is_borrowed(tab)
-}
-
-test "a borrowed plan that loses tulips gets the usual verdict" {
-  set_time_limit(120s)
-  tab = open_garden(address: "/#cottage:12000-2000-4000-5750-3250-7750-3250")
-  graze_at_once(tab)
-  expect text_of(tab, "#score, .losses li") == "Lawn mown 100% | Red Emperor 14 of 19"
-  expect text_of(tab, ".verdict")
-    == "Oh no, the tulips! There's no rosette unless she leaves every one standing."
-  expect_no_best(tab)
-  expect not tab.is_visible("Next garden")
-}
-
-test "a link to the player's own plan leaves it theirs" {
-  set_time_limit(120s)
-  first = open_garden()
-  first.click(peek)
-  click_at(first, 1750, 7750)
-  second = open_garden(address: link_from(first))
-  expect not is_borrowed(first) and not is_borrowed(second)
-  graze_at_once(second)
-  expect text_of(second, "#score, h3") == "Lawn mown (best 77%) 77% | Gold rosette!"
-}
-
-test "a borrowed plan wins nothing, though another tab takes it over while she's loose" {
-  set_time_limit(120s)
-  (first, second) = (open_garden(), open_garden())
-  first.click(peek)
-  first.click("Let her graze")
-  click_at(second, 1750, 7750)
-  first.click("Skip to the end")
-  expect text_of(first, "#score") == "Lawn mown 80%"
-  expect_would_win(first, "gold")
-  expect_no_best(first)
-  first.click("Try again")
-  expect shows_stake(first, 1750, 7750) and not is_borrowed(first)
-}
-
-test "the player's own plan counts, though another tab borrows one while she's loose" {
-  set_time_limit(120s)
-  (first, second) = (open_garden(), open_garden())
-  first.type("Rope", "3000")
-  first.click("Let her graze")
-  second.click(peek)
-  first.click("Skip to the end")
-  expect text_of(first, "#score, h3") == "Lawn mown (best 34%) 34% | Still rather shaggy"
-  first.click("Try again")
-  expect is_borrowed(first)
 }
