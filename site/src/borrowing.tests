@@ -1,10 +1,10 @@
 // When a plan is borrowed and when it's the player's own, and what each of those wins.
 import test_tabs { BrowserTab, becomes_true, css, open_blank_tab }
 import ./hands {
-  click_at, drag, graze_at_once, is_borrowed, link_from, open_garden, point, shows_stake,
+  click_at, drag, graze_at_once, is_borrowed, link_from, open_garden, open_page, point, shows_stake,
   start_drag, text_of,
 }
-import ./samples { peek }
+import ./samples { no_score, peek, yard_link }
 
 with test_tabs
 
@@ -253,4 +253,22 @@ test "the player's own plan counts, though another tab borrows one while she's l
   expect text_of(first, "#score, h3") == "Lawn mown (best 34%) 34% | Still rather shaggy"
   first.click("Try again")
   expect is_borrowed(first)
+}
+
+test "a friend's plan is still borrowed in a copy whose layout is changed to suit it" {
+  set_time_limit(120s)
+  tab = open_page(address: "{yard_link}:4400-2000-4000")
+  graze_at_once(tab)
+  expect text_of(tab, "#score b, #tufts, .losses li")
+    == "52% | 959 eaten + 878 standing = 1,837 tufts | Red Emperor 2 of 19"
+  expect text_of(tab, ".verdict")
+    == "Oh no, the tulips! There's no rosette unless she leaves every one standing."
+
+  for button in ["Try again", "Copy to My Garden", "Lay out"] { tab.click(button) }
+  click_at(tab, 5000, 4000)
+  for button in ["Narrower bed", "Narrower bed", "Done"] { tab.click(button) }
+  graze_at_once(tab)
+  expect text_of(tab, "#score b, h3, .unscored, #tufts")
+    == "51% | Ready to send | {no_score} | 965 eaten + 894 standing = 1,859 tufts"
+  expect_no_best(tab)
 }

@@ -1,5 +1,9 @@
 import test_tabs { open_blank_tab, wait }
-import ./hands { click_at, drag, graze_at_once, open_garden, shows_stake, start_drag, text_of }
+import ./hands {
+  best_on, click_at, contents, drag, go_to_friends, graze_at_once, is_borrowed, open_garden,
+  shows_stake, start_drag, targets_on, text_of,
+}
+import ./samples { one_bed }
 
 with test_tabs
 
@@ -112,6 +116,40 @@ test "a plan that an earlier version saved is kept, and can be gone back to" {
   expect text_of(tab, "#rope-length") == "1.1 m" and tab.is_disabled("Undo")
   tab.click("The Potting Shed")
   expect text_of(tab, "#rope-length") == "2.2 m"
+}
+
+// The page wrote these, and players' browsers hold the like, so their form mustn't change.
+const saved_values: List<(Text, Text)> = [
+  ("garden", `"mine"`),
+  ("friend", `"friend:1,white_dream-8500-6500-500,ballerina-8500-1500-500:4000-2000-4000"`),
+  ("best", `{"cottage":44,"friend:1,ballerina-8500-1500-500,white_dream-8500-6500-500":41}`),
+  (
+    "drafts",
+    `{"cottage":{"earlier":["4000-2750-4000-3500-2750-4250-4500"],"current":"3500-2750-4000-3500-2750-4250-4500","later":[]},`
+      + `"friend:1,ballerina-8500-1500-500,white_dream-8500-6500-500":{"earlier":["2000-2000-4000","3500-2000-4000"],"current":"borrowed:4000-2000-4000","later":[]},`
+      + `"mine":{"earlier":["2,red_emperor-5000-4000-800:2000-2000-4000"],"current":"1,white_dream-8500-6500-500,ballerina-8500-1500-500:borrowed:4000-2000-4000","later":[]}}`,
+  ),
+]
+
+test "saved steps and scores open in each kind of garden" {
+  set_time_limit(120s)
+  tab = open_blank_tab()
+  for (key, text) in saved_values { tab.store(:local, key, text) }
+  tab.visit("/")
+  expect text_of(tab, "h2, #score, #rope-length") == "My Garden | Lawn in reach 51% | 4.0 m"
+  expect is_borrowed(tab)
+  tab.click("Undo")
+  expect contents(tab) == one_bed
+
+  go_to_friends(tab)
+  expect targets_on(tab) == "Bronze 40%, Silver 45%, Gold 51%"
+  expect best_on(tab) == "A Friend's Garden, bronze (best 41%)"
+  expect text_of(tab, "#rope-length") == "4.0 m" and is_borrowed(tab)
+  tab.click("Undo")
+  expect text_of(tab, "#rope-length") == "3.5 m" and not is_borrowed(tab)
+
+  tab.click("The Cottage Lawn")
+  expect text_of(tab, "#score small, #rope-length") == "(best 44%) | 3.5 m"
 }
 
 test "a saved step that's damaged shows the opening plan, and Undo goes on past it" {

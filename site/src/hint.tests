@@ -1,8 +1,29 @@
 import random
 import test_tabs { BoundingBox, BrowserTab, css, wait }
-import ./hands { drag, open_garden, shows_stake, text_of }
+import ./hands { click_at, drag, open_garden, open_page, point, shows_stake, start_drag, text_of }
 
 with test_tabs
+
+test "the hint says what a drag would do where the pointer is" {
+  set_time_limit(120s)
+  tab = open_page()
+  cases: List<(Int, Int, Text)> = [
+    (2750, 4000, "Drag the stake to move it."),
+    (4250, 4500, "Drag this post to swing the fence. To join it, draw another fence toward it."),
+    (3875, 3625, "Drag this fence to move it, or click to select it."),
+  ]
+  for (x, y, hint) in cases {
+    point(tab, x, y)
+    expect text_of(tab, ".hint") == hint
+  }
+
+  click_at(tab, 3875, 3625)
+  point(tab, 1000, 7000)
+  expect text_of(tab, ".hint") == "Remove the selected fence, or click the grass to leave it."
+  tab.press("escape")
+  start_drag(tab, (1000, 7000), (2000, 7000))
+  expect text_of(tab, ".hint") == "A fence can be up to 2 m long."
+}
 
 fn box_round(tab: BrowserTab, words: Str) -> BoundingBox {
   tab.bounding_box(css("[role=status], [role=alert]", showing: words))

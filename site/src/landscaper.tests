@@ -4,7 +4,7 @@ import ./hands {
   add, click_at, color_of, contents, drag, drag_finger, graze_at_once, is_shaded, open_my_garden,
   point, start_drag, text_of,
 }
-import ./samples { one_bed }
+import ./samples { one_bed, usual_hint, yard_link }
 
 with test_tabs
 
@@ -37,6 +37,57 @@ test "beds, walls and a shed are added, and are planted and grazed round" {
   graze_at_once(tab)
   expect text_of(tab, "#score, h3, #tufts")
     == "Lawn mown (best 49%) 49% | Ready to send | 903 eaten + 934 standing = 1,837 tufts"
+}
+
+fn is_chosen(tab: BrowserTab, tool: Str) -> Bool {
+  tab.attribute("Add a {tool}", "aria-pressed") == "true"
+}
+
+test "a tool stays chosen until it adds something, is pressed again, or Escape is" {
+  set_time_limit(120s)
+  tab = start_laying_out()
+  add(tab, "wall", (1000, 1000), (1000, 1000))
+  expect text_of(tab, ".hint") == "Drag a little farther to make a wall."
+  expect is_chosen(tab, "wall") and tab.is_disabled("Undo")
+  drag(tab, (1000, 1000), (3000, 1000))
+  with_wall = one_bed + " A wall runs from (1.00, 1.00) to (3.00, 1.00)."
+  expect contents(tab) == with_wall and not is_chosen(tab, "wall")
+
+  tab.click("Add a shed")
+  expect text_of(tab, ".hint") == "Drag from one corner of the shed to the opposite one."
+  tab.click("Add a shed")
+  expect not is_chosen(tab, "shed")
+
+  tab.click("Add a bed")
+  expect text_of(tab, ".hint") == "Click where the bed should go."
+  tab.press("escape")
+  click_at(tab, 8000, 6000)
+  expect contents(tab) == with_wall
+  tab.click("Undo")
+  expect contents(tab) == one_bed and tab.is_disabled("Undo")
+}
+
+test "no selection or objection passes between planning and laying out, but Undo does" {
+  set_time_limit(120s)
+  tab = open_my_garden()
+  drag(tab, (7000, 6000), (9000, 6000))
+  click_at(tab, 8000, 6000)
+  expect tab.is_visible("Remove selected")
+  tab.click("Lay out")
+  for key in ["backspace", "]"] { tab.press(key) }
+  add(tab, "shed", (7500, 5000), (9500, 7000))
+  expect text_of(tab, ".hint") == "The shed can't stand on one of your fences."
+
+  tab.click("Done")
+  expect text_of(tab, ".hint, #rope-length, #fences-left") == "{usual_hint} | 2.0 m | 1 of 2"
+  expect tab.is_visible("Remove last")
+  click_at(tab, 5000, 4000)
+  expect text_of(tab, ".hint") == "The stake has to go in the grass."
+  tab.click("Lay out")
+  expect text_of(tab, ".hint")
+    == "Drag a bed, a wall or the shed to move it, or click it to change or remove it."
+  tab.click("Undo")
+  expect contents(tab) == one_bed and tab.is_visible("Done")
 }
 
 test "another allowance has its own best score, and Undo brings the first back after a reload" {
@@ -231,6 +282,19 @@ test "another tab's edit ends a drag, which can't then bring the old layout back
   expect contents(tab)
     == "The stake is at (2.00, 4.00). A Ballerina bed of radius 0.5 m is at (8.00, 4.00)."
   expect not tab.is_visible("Remove")
+}
+
+test "a link that arrives in the middle of a drag ends it, and ends laying out" {
+  set_time_limit(120s)
+  tab = start_laying_out()
+  start_drag(tab, (5000, 4000), (7000, 4000))
+  tab.visit(yard_link)
+  tab.pointer_up()
+  expect text_of(tab, ".hint") == "This garden came from a link. Can you match your friend's plan?"
+  expect text_of(tab, "h2, #score, #rope-length") == "A Friend's Garden | Lawn in reach 15% | 2.0 m"
+  expect tab.is_visible("Let her graze")
+  tab.click("My Garden")
+  expect contents(tab) == one_bed and tab.is_disabled("Undo") and tab.is_visible("Lay out")
 }
 
 test "random use doesn't break the page while it's laid out" {

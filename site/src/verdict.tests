@@ -5,7 +5,8 @@ import ./hands { click_at, drag, graze_at_once, open_garden, text_of }
 
 with test_tabs
 
-test "a good plan, drawn by hand, wins gold" {
+test "a good plan, drawn by hand, wins gold, as in README.md's example" {
+  set_time_limit(120s)
   tab = open_garden()
   tab.click("Remove last")
   drag(tab, (6000, 2000), (6000, 4000))
@@ -14,6 +15,10 @@ test "a good plan, drawn by hand, wins gold" {
   tab.type("Rope", "7800")
   graze_at_once(tab)
   expect text_of(tab, "#score, h3") == "Lawn mown (best 80%) 80% | Gold rosette!"
+  expect text_of(tab, "#tufts, #lost")
+    == "1,564 eaten + 388 standing = 1,952 tufts | Flowers lost None"
+  tab.reload()
+  expect text_of(tab, "#score small") == "(best 80%)"
 }
 
 test "the verdict gives the rosette that's won, and what the next would take" {
