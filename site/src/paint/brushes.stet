@@ -10,6 +10,11 @@ pub const margin = 600.0
 pub const picture_width = F64(garden.width) + 2.0 * margin
 pub const picture_height = F64(garden.depth) + 2.0 * margin
 
+pub const shadow = "rgb(15 45 20 / 0.3)"
+pub const ink = "#22331c"
+pub const timber = "#5a4128"
+pub const selected_color = "#ffd93b"
+
 pub type Pen = CanvasRenderingContext2D
 
 // Wipes a canvas, and makes it `pixels` wide.
@@ -64,8 +69,6 @@ pub fn stroke(pen: Pen, shape: Str, color: Str, width: F64) {
 
 // A number from 0 up to 1 that looks random, but is always the same for the same spot.
 pub fn scatter(x: F64, y: F64) -> F64 { ((x * 0.0129 + y * 0.0782).sin() * 43758.5).floor_mod(1.0) }
-
-pub const shadow = "rgb(15 45 20 / 0.3)"
 
 // Paints a figure that's measured in centimeters from its foot.
 pub fn stand_at(pen: Pen, foot: Vec2<F64>, paint: fn()) {

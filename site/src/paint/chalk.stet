@@ -4,10 +4,8 @@ import browser
 import math { tau }
 import ../rules/digging { Handle }
 import ../rules/layout { Thing }
-import ./brushes { Pen, oval }
+import ./brushes { Pen, ink, oval, selected_color }
 
-const ink = "#22331c"
-const selected_color = "#ffd93b"
 const refused_color = "#ff4b3e"
 
 pub data Chalk { handles: List<Handle>, outlined: Thing?, is_refused: Bool }

@@ -6,7 +6,7 @@ import ./brushes { Pen, fill, oval, shadow, stroke }
 const coat = "#fffaf0"
 const far_coat = "#dccfb8"
 const patch = "#b9814f"
-const ink = "#46321f"
+const dark_brown = "#46321f"
 
 pub type Mood = straining | trotting | content
 
@@ -36,21 +36,21 @@ pub fn paint_goat(pen: Pen, goat: Goat, seconds: F64) {
 }
 
 fn outlined(pen: Pen, shape: Str, color: Str) {
-  stroke(pen, shape, ink, 3.6)
+  stroke(pen, shape, dark_brown, 3.6)
   fill(pen, shape, color)
 }
 
 fn paint_leg(pen: Pen, hip: F64, swing: F64, color: Str) {
   leg = "M{hip} -38L{hip + swing * 0.3 - 1.0} -18L{hip + swing} -3"
-  stroke(pen, leg, ink, 9.0)
+  stroke(pen, leg, dark_brown, 9.0)
   stroke(pen, leg, color, 5.6)
-  oval(pen, hip + swing + 0.5, -1.0, 4.8, 3.4, ink)
+  oval(pen, hip + swing + 0.5, -1.0, 4.8, 3.4, dark_brown)
 }
 
 fn paint_body(pen: Pen, neck: Str, seconds: F64) {
   wag = 4.0 * (seconds * 9.0).sin()
   outlined(pen, "M-88-52Q-99-58 {wag - 97.0}-72Q-88-68-82-60Z", patch)
-  stroke(pen, neck, ink, 20.6)
+  stroke(pen, neck, dark_brown, 20.6)
   outlined(pen, "M-92-47Q-93-66-72-64Q-60-62-48-65Q-33-64-33-46Q-34-28-60-27Q-91-26-92-47Z", coat)
   stroke(pen, neck, coat, 17.0)
   fill(pen, "M-84-63Q-78-65-72-64Q-64-63-58-63Q-56-46-70-45Q-84-46-84-63Z", patch)
@@ -68,7 +68,7 @@ fn paint_head(pen: Pen, goat: Goat, seconds: F64) {
   stroke(pen, "M13-9L12 10M12 3L-6 8", "#d8402f", 2.6)
 
   is_blinking = seconds.floor_mod(4.0) > 3.85
-  oval(pen, 4.0, -4.0, 2.7, if is_blinking { 0.5 } else { 2.9 }, ink)
+  oval(pen, 4.0, -4.0, 2.7, if is_blinking { 0.5 } else { 2.9 }, dark_brown)
   if not is_blinking { oval(pen, 4.6, -5.2, 0.9, 0.9, "white") }
   if goat.trophy is some(color) {
     stroke(pen, "M18 6Q30 4 37 12", "#2f8a3c", 2.6)

@@ -1,9 +1,7 @@
 // The things that stand in the garden, each in centimeters from its foot.
 import browser
 import vectors { Vec2 }
-import ./brushes { Pen, block, fill, oval, shadow, stroke }
-
-const timber = "#5a4128"
+import ./brushes { Pen, block, fill, oval, shadow, stroke, timber }
 
 pub type Fate = safe | in_reach | eaten
 

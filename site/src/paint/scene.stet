@@ -6,7 +6,7 @@ import ../rules/geometry { Segment, distance }
 import ../rules/lawn { Lawn, Plant, Variety }
 import ../rules/plan { Plan }
 import ../rules/way { Way }
-import ./brushes { Pen, polyline, scatter, shadow, stand_at }
+import ./brushes { Pen, polyline, scatter, selected_color, shadow, stand_at, timber }
 import ./goat { Goat, paint_goat }
 import ./props { Fate }
 
@@ -14,7 +14,6 @@ const rope_height = 150.0
 const picket_spacing = 190
 const stone_spacing = 170
 const fence_color = "#bfe7f5"
-const selected_color = "#ffd93b"
 
 pub data Scene {
   garden: Garden,
@@ -57,7 +56,7 @@ fn nearness(figure: Figure) -> F64 {
 fn paint_rope(pen: Pen, rope: Way) {
   polyline(pen, rope.points.map(point => point.vector()), shadow, 40.0)
   raised = rope.points.map(point => point.vector() - vec2(0.0, rope_height))
-  polyline(pen, raised, "#5a4128", 64.0)
+  polyline(pen, raised, timber, 64.0)
   polyline(pen, raised, "#c8964f", 38.0)
   pen.set_line_dash([30, 70])
   polyline(pen, raised, "#f8dfa6", 38.0)

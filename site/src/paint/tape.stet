@@ -4,9 +4,7 @@ import vectors { Vec2, vec2 }
 import ../rules/geometry { Point }
 import ../rules/way { Way }
 import ../words { in_meters }
-import ./brushes { Pen, oval, polyline }
-
-const ink = "#22331c"
+import ./brushes { Pen, ink, oval, polyline }
 
 pub data Tape { peg: Point, way: Way? }
 
