@@ -11,8 +11,8 @@
 }
 
 /* A swipe on the picture is an edit. So it has to fit the screen, and leave a strip to scroll by on
-   each side, or else above or below. A browser gives it a touch that misses by up to 16px, so a
-   strip that scrolls across 44px has to be wider than that. */
+   each side, or else above or below. That's board.stet's `narrowest_strip` of 60px, and 4px to
+   spare for a slight zoom. */
 @media (any-pointer: coarse) {
   .board { max-width: calc((100svh - 2 * 64px) * 112 / 92); margin-inline: auto }
 }

@@ -1,4 +1,5 @@
-// The picture of the garden. It's a stack of canvases, each repainted only when its part changes.
+// The picture of the garden, which is a stack of three canvases. The ground and the shade are
+// repainted only when they change. The scene is always moving, so it's painted on every frame.
 import browser
 import ./editor
 import ./game
@@ -17,8 +18,9 @@ import ./words { describe }
 
 const most_pixels = 2200
 
-// This is in pixels, and board.css says why it's over 44.
-const narrowest_strip = 60.0
+// A finger needs 44 pixels to scroll by, and a browser gives the picture a touch that misses it by
+// up to 16. board.css leaves 4 more than this, so that the slightest zoom doesn't turn drags off.
+const narrowest_strip = 44.0 + 16.0
 
 // How wide the picture is, in the screen's own pixels.
 var pixels = 1
