@@ -2,7 +2,7 @@
 import json { Json }
 import storage
 import ./rules/copying { copy_into }
-import ./rules/drafts { Drafts }
+import ./rules/history { History }
 import ./rules/entry { Entry }
 import ./rules/homemade { my_garden, my_id }
 import ./rules/layout { Layout }
@@ -10,16 +10,17 @@ import ./rules/levels { Level }
 import ./rules/links { Link }
 import ./rules/plan { Plan }
 import ./rules/report { Report }
-import ./rules/saves { entry_in, layout_in, score_key, steps_key, write_step }
+import ./rules/save_keys { score_key, steps_key }
+import ./rules/step { entry_in, layout_in, write_step }
 
-type SavedDrafts = distinct Map<Text, Drafts>
+type SavedDrafts = distinct Map<Text, History>
 type SavedPlans = distinct Map<Text, Text>
 type BestPercents = distinct Map<Text, Int>
 SavedDrafts is Json
 SavedPlans is Json
 BestPercents is Json
 
-// The first is a level's id, and the others go by the keys in saves.stet.
+// The first is a level's id, and the others go by the keys in save_keys.stet.
 live last_visited = storage.slot<Text>("garden", "")
 live saved_drafts = storage.slot("drafts", SavedDrafts(Map()))
 live best_percents = storage.slot("best", BestPercents(Map()))
@@ -50,7 +51,7 @@ fn saved_level(id: Str) -> Level {
 pub var level = saved_level(@last_visited.value)
 pub live row = @saved_levels.map(it => if it.id == @level.id { @level } else { it })
 
-pub live history = @saved_drafts.value.value.get(steps_key(@level)) else Drafts(
+pub live history = @saved_drafts.value.value.get(steps_key(@level)) else History(
   @older_plans.value.value.get(@level.id)
     else write_step(Entry { plan: @level.opening_plan }, @level)
 )
@@ -141,7 +142,7 @@ pub fn step_back() { revise((edit it) => it.undo()) }
 pub fn step_forward() { revise((edit it) => it.redo()) }
 
 // Every change to a plan goes through here.
-fn revise<R: Owned>(change: pure fn(edit Drafts) -> R) -> R {
+fn revise<R: Owned>(change: pure fn(edit History) -> R) -> R {
   (key, first) = (steps_key(@level), copy @history)
   answer = @saved_drafts.change(it => change(edit it.value.get_or_insert(key, first)))
   catch_up()

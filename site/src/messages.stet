@@ -1,9 +1,9 @@
 // The latest message for the player, which hint.stet shows for a few seconds.
 import ./game
-import ./rules/drafts { Drafts }
+import ./rules/history { History }
 
 // One that says what Undo will do is true only of the `steps` that the garden had then.
-pub data Message { text: Text, is_error: Bool, steps: Drafts? }
+pub data Message { text: Text, is_error: Bool, steps: History? }
 
 var latest: Message? = none
 

@@ -1,5 +1,5 @@
 // A slow model of one garden's Undo and Redo, for the tests that make random visits. It shares no
-// code with rules/drafts.stet, so that one slip can't change both.
+// code with rules/history.stet, so that one slip can't change both.
 import test_tabs { BrowserTab }
 
 // These are all of the garden's steps, oldest first, and the one at `at` is on the screen.

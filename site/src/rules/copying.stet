@@ -1,14 +1,14 @@
 // Copying a friend's layout, and the plan that the player has there, into My Garden's steps.
-import ./drafts { Drafts }
+import ./history { History }
 import ./entry { Entry }
 import ./homemade { my_garden }
 import ./layout { Layout, are_alike, is_sound }
 import ./notation { a_name_has_one_layout, name_of }
-import ./saves { a_step_keeps_its_mark, entry_in, layout_in, write_step }
+import ./step { a_step_keeps_its_mark, entry_in, layout_in, write_step }
 
 // A borrowed plan stays borrowed, or a copy would be a way to score with it. Returns false if My
 // Garden already has this layout and this plan, unless the copy makes that the player's own.
-pub fn copy_into(edit mine: Drafts, layout: Layout, entry: Entry) -> Bool {
+pub fn copy_into(edit mine: History, layout: Layout, entry: Entry) -> Bool {
   spec had = layout_in(old mine.current)
   spec before = entry_in(old mine.current, my_garden(had))
   spec had_plan = before.plan == entry.plan
@@ -36,8 +36,8 @@ pub fn copy_into(edit mine: Drafts, layout: Layout, entry: Entry) -> Bool {
   true
 }
 
-spec fn undone(mine: Drafts) -> Drafts {
-  var drafts = mine
-  drafts.undo()
-  drafts
+spec fn undone(mine: History) -> History {
+  var history = mine
+  history.undo()
+  history
 }

@@ -2,8 +2,8 @@ import ./layout { first_layout }
 import ./plan { Plan }
 import ./sketches { Sketch, any_layout }
 
-fn garden_with(layout: Layout, entry: Entry) -> Drafts {
-  Drafts(write_step(entry, my_garden(layout)))
+fn garden_with(layout: Layout, entry: Entry) -> History {
+  History(write_step(entry, my_garden(layout)))
 }
 
 test "a copy reads back as it was made, and one Undo takes it back" (seed: u64, is_borrowed: Bool) {
@@ -46,6 +46,6 @@ test "another allowance or another rope is enough to make a step" {
 }
 
 test "a damaged step counts as the garden that it shows" {
-  var mine = Drafts("?")
+  var mine = History("?")
   expect not copy_into(edit mine, first_layout, Entry { plan: first_layout.opening_plan() })
 }

@@ -79,7 +79,7 @@ test "rounding a step doesn't take her through a post that she brushes" {
     ("avenue", "8900-7750-7250-4500-1500-3000-2750-10000-0-9000-1500-4000-1500-3250-2750"),
   )
   level = levels.find(id) else panic("there's no such garden")
-  expect_fair_walk(notation.parse(text, level) else panic("the plan is refused"), level.garden)
+  expect_fair_walk(notation.parse_plan(text, level) else panic("the plan is refused"), level.garden)
 }
 
 test "skipping to the end leaves the same lawn as watching" {

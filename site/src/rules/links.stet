@@ -23,10 +23,10 @@ pub fn Link.from(level: Level, plan: Plan) -> Link? {
 pub fn Link.write(self) -> Text {
   var parts: List<Text> = [@level.id]
   if @level.maker is :friend(layout) and @level.gardeners_plan is some(plan) {
-    parts.extend([notation.write_layout(layout), notation.write(plan)])
+    parts.extend([notation.write_layout(layout), notation.write_plan(plan)])
   }
 
-  if @plan is some(plan) { parts.push(notation.write(plan)) }
+  if @plan is some(plan) { parts.push(notation.write_plan(plan)) }
   parts.join(":")
 }
 
@@ -59,9 +59,9 @@ pub fn Link.parse(text: Str) -> Link? {
 
 fn sent_garden(layout_text: Str, plan_text: Str) -> Level? {
   layout = try notation.parse_layout(layout_text)
-  friends_garden(layout, try notation.parse(plan_text, my_garden(layout)))
+  friends_garden(layout, try notation.parse_plan(plan_text, my_garden(layout)))
 }
 
 fn lending(text: Str, level: Level) -> Link? {
-  Link { level, plan: try notation.parse(text, level) }
+  Link { level, plan: try notation.parse_plan(text, level) }
 }

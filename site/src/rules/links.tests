@@ -53,7 +53,7 @@ test "a link that's cut between two fences opens as if it were whole" {
 test "a link in any of the eight gardens is as it always was, and reads back" (seed: u64) {
   Sketch { level, plan } = Sketch(seed)
   link = Link { level, plan }
-  expect link.write() == "{level.id}:{notation.write(plan)}"
+  expect link.write() == "{level.id}:{notation.write_plan(plan)}"
   expect Link.parse(link.write()) == link
 }
 

@@ -1,5 +1,4 @@
 // Plans and layouts as text, to save or to put in a link. README.md gives the form.
-import ./entry { Entry }
 import ./geometry { Coordinate, Point, line }
 import ./lawn { Variety }
 import ./layout {
@@ -10,7 +9,7 @@ import ./plan { Plan, RopeLength, keeps_limits }
 
 part proofs/notation
 
-pub fn write(plan: Plan) -> Text {
+pub fn write_plan(plan: Plan) -> Text {
   claim result.size > 0 and result[0].is_digit()
 
   var text = "{plan.rope}-{plan.stake.x}-{plan.stake.y}"
@@ -22,7 +21,7 @@ pub fn write(plan: Plan) -> Text {
 }
 
 // The text comes from outside, so this is none unless it's a plan that the level allows.
-pub fn parse(text: Str, level: Level) -> Plan? {
+pub fn parse_plan(text: Str, level: Level) -> Plan? {
   claim if result is some(parsed) { keeps_limits(parsed, level.garden, level.fence_allowance) }
 
   numbers = try numbers_in(text)
@@ -88,28 +87,4 @@ fn parse_thing(text: Str) -> Thing? {
       :bed(RoundBed { variety: try Variety.from_name(word), center: Point(x, y), radius })
     else => none
   }
-}
-
-// Only a saved plan can have this before it, and never a link's. Plans that were saved before there
-// was borrowing lack it, so they're the player's own.
-const borrowed_mark = "borrowed:"
-
-pub fn write_entry(entry: Entry) -> Text {
-  if entry.is_borrowed { borrowed_mark + write(entry.plan) } else { write(entry.plan) }
-}
-
-// Text that's damaged gives the level's opening plan.
-pub fn parse_entry(text: Str, level: Level) -> Entry {
-  claim result == Entry { plan: level.opening_plan }
-    or keeps_limits(result.plan, level.garden, level.fence_allowance)
-
-  unmarked = text.strip_prefix(borrowed_mark)
-  plan = parse(unmarked else text, level) else return Entry { plan: level.opening_plan }
-  Entry { plan, is_borrowed: unmarked is not none }
-}
-
-// Saving can't turn a borrowed plan into the player's own, or the other way round.
-pub proof fn the_mark_reads_back(saved: Entry, level: Level) {
-  spec back = parse_entry(write_entry(saved), level)
-  claim back.is_borrowed == saved.is_borrowed or back == Entry { plan: level.opening_plan }
 }

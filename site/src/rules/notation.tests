@@ -4,30 +4,17 @@ import ./sketches { Sketch, any_layout, gardeners_plan_in }
 
 test "a plan reads back as it was written" {
   for level in levels.all {
-    expect parse(write(gardeners_plan_in(level)), level) == gardeners_plan_in(level)
+    expect parse_plan(write_plan(gardeners_plan_in(level)), level) == gardeners_plan_in(level)
   }
 }
 
 test "so does any plan that a player could make" (seed: u64) {
   sketch = Sketch(seed)
-  expect parse(write(sketch.plan), sketch.level) == sketch.plan
-}
-
-test "a saved plan reads back as borrowed just if it was" (seed: u64, is_borrowed: Bool) {
-  sketch = Sketch(seed)
-  saved = Entry { plan: sketch.plan, is_borrowed }
-  expect parse_entry(write_entry(saved), sketch.level) == saved
-}
-
-test "a plan saved by an earlier version is the player's own, and so is a damaged one's stand-in" {
-  cottage = levels.all[0]
-  expect parse_entry(write(gardeners_plan_in(cottage)), cottage)
-    == Entry { plan: gardeners_plan_in(cottage) }
-  expect parse_entry(each("?", "borrowed:?"), cottage) == Entry { plan: cottage.opening_plan }
+  expect parse_plan(write_plan(sketch.plan), sketch.level) == sketch.plan
 }
 
 test "text that's damaged, or that breaks the level's limits, is refused" {
-  expect parse("3000-500-500-0-0-250-0", levels.all[0]) is not none
+  expect parse_plan("3000-500-500-0-0-250-0", levels.all[0]) is not none
   text = each(
     "",
     "goat",
@@ -43,7 +30,7 @@ test "text that's damaged, or that breaks the level's limits, is refused" {
     "3000-500-500-0-0-9000-0",
     "3000-500-500" + "-0-0-250-0".repeat(3),
   )
-  expect parse(text, levels.all[0]) is none
+  expect parse_plan(text, levels.all[0]) is none
 }
 
 test "a layout is written as README.md says" {

@@ -1,25 +1,25 @@
-// A garden's plan, with the steps that Undo and Redo can take from it. They're saved together, so
-// that a plan is never saved over another without the way back. Each is in notation.stet's text.
+// A garden's current step, with those that Undo and Redo lead to. They're saved together, so that a
+// plan is never saved over another without the way back. Each is in the text that step.stet gives.
 import json { Json }
 
 const most_steps = 200
 
 // Both lists are oldest first.
-pub type Drafts {
+pub type History {
   pub readonly earlier: List<Text>,
   pub readonly current: Text,
   pub readonly later: List<Text>,
 }
 
-pub Drafts is Json
+pub History is Json
 
-pub fn Drafts.new(plan: Str) -> Drafts { Drafts { earlier: [], current: plan, later: [] } }
+pub fn History.new(step: Str) -> History { History { earlier: [], current: step, later: [] } }
 
-spec fn in_order(drafts: Drafts) -> [Text] { drafts.earlier + [drafts.current] + drafts.later }
+spec fn in_order(history: History) -> [Text] { history.earlier + [history.current] + history.later }
 
 // An edit that `amends` the last one is undone along with it.
-pub fn Drafts.adopt(edit self, plan: Str, amends: Bool) {
-  claim @current == plan and @later.is_empty()
+pub fn History.adopt(edit self, step: Str, amends: Bool) {
+  claim @current == step and @later.is_empty()
 
   // A step is only forgotten once there are 200 newer ones.
   spec steps = if amends { old @earlier } else { old @earlier + [old @current] }
@@ -27,11 +27,11 @@ pub fn Drafts.adopt(edit self, plan: Str, amends: Bool) {
 
   if not amends { @earlier.push(copy @current) }
   @earlier.remove_range(0, max(@earlier.size - most_steps, 0))
-  @current = plan
+  @current = step
   @later.clear()
 }
 
-pub fn Drafts.undo(edit self) {
+pub fn History.undo(edit self) {
   claim in_order(self) == in_order(old self)
   claim @earlier.size == max(old @earlier.size - 1, 0)
 
@@ -39,7 +39,7 @@ pub fn Drafts.undo(edit self) {
   @later.insert(0, replace(edit @current, previous))
 }
 
-pub fn Drafts.redo(edit self) {
+pub fn History.redo(edit self) {
   claim in_order(self) == in_order(old self)
   claim @later.size == max(old @later.size - 1, 0)
 
@@ -49,13 +49,13 @@ pub fn Drafts.redo(edit self) {
 }
 
 // The page promises this when it shows a link's plan, or the gardener's.
-pub proof fn undo_brings_yours_back(yours: Drafts, other: Str) {
+pub proof fn undo_brings_yours_back(yours: History, other: Str) {
   claim after_a_look_at(other, yours).current == yours.current
 }
 
-spec fn after_a_look_at(other: Str, yours: Drafts) -> Drafts {
-  var drafts = yours
-  drafts.adopt(other, false)
-  drafts.undo()
-  drafts
+spec fn after_a_look_at(other: Str, yours: History) -> History {
+  var history = yours
+  history.adopt(other, false)
+  history.undo()
+  history
 }

@@ -1,60 +1,0 @@
-// The names under which the browser keeps a garden's steps and best score, and a step's text.
-import ./entry { Entry }
-import ./layout { Layout, are_alike, first_layout, is_sound }
-import ./levels { Level }
-import ./notation {
-  a_layout_has_no_colon, a_name_has_one_layout, name_of, parse_entry, parse_layout, write_entry,
-  write_layout,
-}
-
-pub fn score_key(level: Level) -> Text {
-  match level.maker {
-    :gardener => level.id
-    :player(layout) | :friend(layout) => "{level.id}:{name_of(layout)}"
-  }
-}
-
-// Undo leads from one of My Garden's layouts to another, so they share their steps.
-pub fn steps_key(level: Level) -> Text {
-  if level.maker is :player(_) { level.id } else { score_key(level) }
-}
-
-// Two gardens share a best score only if they have the same id, and the same allowance and things.
-pub proof fn a_score_keeps_to_its_layout(a: Level, b: Level, first: Layout, second: Layout) {
-  require not a.id.has(':') and not b.id.has(':') and is_sound(first) and is_sound(second)
-  require a.maker == :player(first) or a.maker == :friend(first)
-  require b.maker == :player(second) or b.maker == :friend(second)
-  claim if score_key(a) == score_key(b) { a.id == b.id and are_alike(first, second) }
-
-  joined_parts_match(a.id, name_of(first), ':', b.id, name_of(second))
-  a_name_has_one_layout(first, second)
-}
-
-// No link's garden has My Garden's id, and so none is saved where My Garden is.
-pub proof fn others_keep_out_of_my_garden(other: Level, mine: Level) {
-  require mine.id == "mine" and other.id != "mine" and not other.id.has(':')
-  claim steps_key(other) != steps_key(mine) and score_key(other) != score_key(mine)
-}
-
-// A step in My Garden starts with its layout, so that the two are saved and undone together.
-pub fn write_step(entry: Entry, level: Level) -> Text {
-  :player(layout) = level.maker else return write_entry(entry)
-  "{write_layout(layout)}:{write_entry(entry)}"
-}
-
-pub fn entry_in(step: Str, level: Level) -> Entry {
-  parse_entry(if level.maker is :player(_) { step.cut(':').1 else "" } else { step }, level)
-}
-
-// A copy can bring a borrowed plan into My Garden, so its steps have to keep the mark too.
-pub proof fn a_step_keeps_its_mark(entry: Entry, level: Level, read_in: Level) {
-  require (level.maker is :player(_)) == (read_in.maker is :player(_))
-
-  spec back = entry_in(write_step(entry, level), read_in)
-  claim back.is_borrowed == entry.is_borrowed or back == Entry { plan: read_in.opening_plan }
-
-  if level.maker is :player(layout) { a_layout_has_no_colon(layout) }
-}
-
-// Text that's damaged gives the layout that My Garden starts with.
-pub fn layout_in(step: Str) -> Layout { parse_layout(step.cut(':').0) else first_layout }
