@@ -1,5 +1,5 @@
 // Copying a friend's layout, and the plan that the player has there, into My Garden's steps.
-import ./history { History }
+import ./history { History, undone }
 import ./entry { Entry }
 import ./homemade { my_garden }
 import ./layout { Layout, are_alike, is_sound }
@@ -34,10 +34,4 @@ pub fn copy_into(edit mine: History, layout: Layout, entry: Entry) -> Bool {
   mine.adopt(write_step(entry, my_garden(layout)), false)
   proof a_step_keeps_its_mark(entry, my_garden(layout), my_garden(layout_in(mine.current)))
   true
-}
-
-spec fn undone(mine: History) -> History {
-  var history = mine
-  history.undo()
-  history
 }

@@ -17,9 +17,18 @@ pub fn History.new(step: Str) -> History { History { earlier: [], current: step,
 
 spec fn in_order(history: History) -> [Text] { history.earlier + [history.current] + history.later }
 
+pub spec fn undone(history: History) -> History {
+  var after = history
+  after.undo()
+  after
+}
+
 // An edit that `amends` the last one is undone along with it.
 pub fn History.adopt(edit self, step: Str, amends: Bool) {
   claim @current == step and @later.is_empty()
+
+  // The page promises this when it shows a link's plan, or the gardener's.
+  claim amends or undone(self).current == old @current
 
   // A step is only forgotten once there are 200 newer ones.
   spec steps = if amends { old @earlier } else { old @earlier + [old @current] }
@@ -46,16 +55,4 @@ pub fn History.redo(edit self) {
   if @later.is_empty() { return }
   next = @later.remove(0)
   @earlier.push(replace(edit @current, next))
-}
-
-// The page promises this when it shows a link's plan, or the gardener's.
-pub proof fn undo_brings_yours_back(yours: History, other: Str) {
-  claim after_a_look_at(other, yours).current == yours.current
-}
-
-spec fn after_a_look_at(other: Str, yours: History) -> History {
-  var history = yours
-  history.adopt(other, false)
-  history.undo()
-  history
 }

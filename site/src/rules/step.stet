@@ -38,7 +38,7 @@ fn parse_entry(text: Str, level: Level) -> Entry {
   Entry { plan, is_borrowed: unmarked is not none }
 }
 
-// A copy can bring a borrowed plan into My Garden, so its steps have to keep the mark too.
+// Saving can't turn a borrowed plan into the player's own, or the other way round, in any garden.
 pub proof fn a_step_keeps_its_mark(entry: Entry, level: Level, read_in: Level) {
   require (level.maker is :player(_)) == (read_in.maker is :player(_))
 
@@ -46,10 +46,4 @@ pub proof fn a_step_keeps_its_mark(entry: Entry, level: Level, read_in: Level) {
   claim back.is_borrowed == entry.is_borrowed or back == Entry { plan: read_in.opening_plan }
 
   if level.maker is :player(layout) { a_layout_has_no_colon(layout) }
-}
-
-// Saving can't turn a borrowed plan into the player's own, or the other way round.
-pub proof fn the_mark_reads_back(saved: Entry, level: Level) {
-  spec back = parse_entry(write_entry(saved), level)
-  claim back.is_borrowed == saved.is_borrowed or back == Entry { plan: level.opening_plan }
 }
