@@ -101,7 +101,7 @@ pub view Board() {
     id="board"
     class="board"
     role="application"
-    aria-label={describe(editor.draft, game.level.maker, staging.gaps)}
+    aria-label={describe(editor.draft, game.level.layout(), staging.gaps)}
     tabindex="0"
     class.loose={pasture.phase != :planning}
     class.fills-screen={@fills_screen}

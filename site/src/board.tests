@@ -23,7 +23,7 @@ const crook = Plan {
 }
 
 fn open_crook() -> BrowserTab {
-  open_garden(address: "/#{show_day.id}:{notation.write_plan(crook)}")
+  open_garden(address: "/#{show_day.id()}:{notation.write_plan(crook)}")
 }
 
 // Spots all over the lawn, either in her reach or out of it. None is near the edge of her reach or

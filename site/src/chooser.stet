@@ -5,13 +5,13 @@ import ./pasture
 
 pub view Chooser() {
   <nav aria-label="Gardens">
-    for i, level in game.row {
-      rosette = level.targets?.rosette_for(game.best_in(level) else 0)
+    for i, level in game.row key level.id() {
+      rosette = level.challenge()?.targets.rosette_for(game.best_in(level) else 0)
       label = if rosette is some(won) { "{level.title}, {won.name}" } else { level.title }
       <button
         aria-label={label}
         data-tip={label}
-        aria-pressed={level.id == game.level.id}
+        aria-pressed={level.id() == game.level.id()}
         on.click={pasture.move_to(level)}
       >
         "{i + 1}"

@@ -27,7 +27,7 @@ pub live available = Command.all.filter(command => match command {
   :go_on | :shorten | :lengthen if landscaper.is_at_work => false
   :go_on | :share | :mute | :help => true
   _ if pasture.phase != :planning => false
-  :peek => game.level.gardeners_plan is not none
+  :peek => game.level.challenge() is not none
   :remove => editor.has_selection
   :undo => not game.history.earlier.is_empty()
   :redo => not game.history.later.is_empty()
@@ -67,7 +67,7 @@ pub fn run(command: Command) {
 }
 
 fn peek() {
-  plan = game.level.gardeners_plan else return
+  plan = game.level.challenge()?.gardeners_plan else return
   editor.borrow(plan, "This is the gardener's plan.")
 }
 

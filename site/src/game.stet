@@ -4,9 +4,9 @@ import storage
 import ./rules/copying { copy_into }
 import ./rules/history { History }
 import ./rules/entry { Entry }
-import ./rules/homemade { my_garden, my_id }
+import ./rules/homemade { my_garden }
 import ./rules/layout { Layout }
-import ./rules/levels { Level }
+import ./rules/levels { Level, my_id }
 import ./rules/links { Link }
 import ./rules/plan { Plan }
 import ./rules/report { Report }
@@ -34,7 +34,7 @@ live older_plans = storage.slot("plans", SavedPlans(Map()))
 pub live my_layout = layout_in(@saved_drafts.value.value.get(my_id)?.current else "")
 
 live friends_levels: List<Level> = if Link.parse(@friends_link.value) is some(link)
-    and link.level.maker is :friend(_) {
+    and link.level.kind is :friends(_, _) {
   [link.level]
 } else {
   []
@@ -43,16 +43,16 @@ live friends_levels: List<Level> = if Link.parse(@friends_link.value) is some(li
 live saved_levels = levels.all + [my_garden(@my_layout)] + @friends_levels
 
 fn saved_level(id: Str) -> Level {
-  @saved_levels.first_where(it => it.id == id) else levels.all[0]
+  @saved_levels.first_where(it => it.id() == id) else levels.all[0]
 }
 
 // The level and the entry are the saved ones, unless another tab has changed those and this one
 // has yet to catch up.
 pub var level = saved_level(@last_visited.value)
-pub live row = @saved_levels.map(it => if it.id == @level.id { @level } else { it })
+pub live row = @saved_levels.map(it => if it.id() == @level.id() { @level } else { it })
 
 pub live history = @saved_drafts.value.value.get(steps_key(@level)) else History(
-  @older_plans.value.value.get(@level.id)
+  @older_plans.value.value.get(@level.id())
     else write_step(Entry { plan: @level.opening_plan }, @level)
 )
 
@@ -61,7 +61,7 @@ live saved_entry = entry_in(@history.current, @level)
 pub var entry = @saved_entry
 pub live plan = @entry.plan
 pub live is_borrowed = @entry.is_borrowed
-pub live is_behind = @level != saved_level(@level.id) or @entry != @saved_entry
+pub live is_behind = @level != saved_level(@level.id()) or @entry != @saved_entry
 
 // This covers Undo and a change of garden, which don't go through `vet`.
 tested claim @level.objection_to(@plan) is none
@@ -70,12 +70,12 @@ tested claim @level.objection_to(@plan) is none
 pub fn best_in(garden: Level) -> Int? { @best_percents.value.value.get(score_key(garden)) }
 
 pub fn catch_up() {
-  @level = saved_level(@level.id)
+  @level = saved_level(@level.id())
   @entry = @saved_entry
 }
 
 pub fn open(next: Level) {
-  if next.id != @level.id { @last_visited.set(next.id) }
+  if next.id() != @level.id() { @last_visited.set(next.id()) }
   @level = next
   catch_up()
 }
@@ -102,11 +102,11 @@ fn enter(next: Entry, amends: Bool) {
 }
 
 pub fn lay_out(next: Layout) {
-  if @level.maker is not :player(_) or next.flaw_under(@plan) is not none {
+  if @level.kind is not :mine(_) or next.flaw_under(@plan) is not none {
     panic("the editor let a bad layout through")
   }
 
-  if @level.maker == :player(next) { return }
+  if @level.kind == :mine(next) { return }
   step = write_step(@entry, my_garden(next))
   revise((edit it) => it.adopt(step, false))
 }
@@ -126,7 +126,7 @@ pub fn borrow(other: Plan) -> Bool {
 
 // Returns false if My Garden already has this layout and this plan.
 pub fn take_copy(layout: Layout, copied: Entry) -> Bool {
-  if @level.maker is not :player(_) or layout.flaw_under(copied.plan) is not none {
+  if @level.kind is not :mine(_) or layout.flaw_under(copied.plan) is not none {
     panic("a bad copy got through")
   }
 

@@ -18,13 +18,13 @@ pub view Meter() {
     </p>
     <div class="track" class.spoiled={pasture.tally.tulips_lost() > 0}>
       <div class="filled" style.width="{percent}%"></div>
-      if game.level.targets is some(targets) {
+      if game.level.challenge()?.targets is some(targets) {
         for rosette in Rosette.all {
           <i class={rosette.name} style.left="{targets.percent_for(rosette)}%"></i>
         }
       }
     </div>
-    if game.level.targets is some(targets) {
+    if game.level.challenge()?.targets is some(targets) {
       <ul class="targets" aria-label="Rosettes, if no tulip is lost">
         for rosette in Rosette.all {
           <li><Ribbon rosette={rosette}/>"{rosette.title} {targets.percent_for(rosette)}%"</li>

@@ -25,8 +25,8 @@ pub view Panel() {
       }
     </div>
     <div class="actions" tabindex="-1">
-      if pasture.phase == :planning and game.level.maker is :player(_) { <LayOutButton/> }
-      if pasture.phase == :planning and game.level.maker is :friend(_) { <CopyButton/> }
+      if pasture.phase == :planning and game.level.kind is :mine(_) { <LayOutButton/> }
+      if pasture.phase == :planning and game.level.kind is :friends(_, _) { <CopyButton/> }
       if not landscaper.is_at_work { <MainButton/> }
       if pasture.rosette is not none and game.level.next() is some(next) {
         <button class="primary" on.click={if is_single(event) { pasture.move_to(next) }}>

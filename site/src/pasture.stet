@@ -39,7 +39,7 @@ pub live phase: Phase = match @outing?.is_done {
 pub live tally = if @outing is some(outing) { Report(outing.lawn) } else { Report(survey.outcome) }
 
 // This is won only if the plan is the player's own.
-pub live rosette = if @phase == :done and game.level.targets is some(targets) {
+pub live rosette = if @phase == :done and game.level.challenge()?.targets is some(targets) {
   @tally.rosette(targets)
 } else {
   none

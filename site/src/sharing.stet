@@ -40,7 +40,7 @@ task follow_link {
 }
 
 fn open(link: Link) {
-  is_new_layout = link.level.maker is :friend(_) and game.keep_friends_garden(link.level)
+  is_new_layout = link.level.kind is :friends(_, _) and game.keep_friends_garden(link.level)
   pasture.move_to(link.level)
   match link.plan {
     none => messages.show("This garden came from a link. Can you match your friend's plan?")
@@ -55,7 +55,7 @@ fn open(link: Link) {
 }
 
 pub fn copy_to_my_garden() {
-  (:friend(layout), entry) = (copy game.level.maker, copy game.entry) else return
+  (:friends(layout, _), entry) = (copy game.level.kind, copy game.entry) else return
   pasture.move_to(my_garden(game.my_layout))
   if game.take_copy(layout, entry) {
     messages.show("Copied to My Garden. Undo brings your old one back.", promises_undo: true)

@@ -14,7 +14,7 @@ pub view Verdict() {
       if not game.is_borrowed and pasture.rosette is some(rosette) {
         <span class="prize"><Ribbon rosette={rosette}/></span>
       }
-      (headline, remark) = if game.level.targets is some(targets) {
+      (headline, remark) = if game.level.challenge()?.targets is some(targets) {
         judgment(tally, targets, game.is_borrowed)
       } else {
         fitness(tally)
@@ -22,7 +22,7 @@ pub view Verdict() {
       <div>
         <h3>{headline}</h3>
         <p>{remark}</p>
-        if game.is_borrowed and game.level.maker is :player(_) {
+        if game.is_borrowed and game.level.kind is :mine(_) {
           <p class="unscored">{no_score}</p>
         }
       </div>

@@ -70,7 +70,7 @@ fn shuffled_moves(edit rng: Rng) -> List<Move> {
 
 fn make_edit(tab: BrowserTab, change: Edit, garden: Level, edit rng: Rng) {
   match change {
-    :link => tab.visit("/#{garden.id}:{500 + 100 * rng.below(100)}-500-500")
+    :link => tab.visit("/#{garden.id()}:{500 + 100 * rng.below(100)}-500-500")
     :same_link => tab.visit(link_from(tab))
     :move_stake => click_at(tab, 500 + 1000 * rng.below(4), 5000)
     :peek => tab.click("Show the gardener's plan")

@@ -1,7 +1,6 @@
 // How the page writes lengths, plans and layouts.
 import ./rules/geometry { Point, meter }
-import ./rules/layout { Thing }
-import ./rules/levels { Maker }
+import ./rules/layout { Layout, Thing }
 import ./rules/plan { Plan }
 
 pub const no_score = "Borrowed plan: no score is kept."
@@ -15,12 +14,8 @@ pub fn in_meters(length: Int) -> Text {
 expect in_meters(4000) == "4.0 m" and in_meters(4001) == "4.1 m"
 
 // This is for someone who can't see the picture.
-pub fn describe(plan: Plan, maker: Maker, gaps: Set<Point>) -> Text {
-  things = match maker {
-    :gardener => ""
-    :player(layout) | :friend(layout) => layout.things.map(describe_thing).join("")
-  }
-
+pub fn describe(plan: Plan, layout: Layout?, gaps: Set<Point>) -> Text {
+  things = layout?.things.map(describe_thing).join("") else ""
   fences = plan.fences.map(fence => " A fence runs from {place(fence.from)} to {place(fence.to)}.")
   var text = "The garden, in meters from its top left. The stake is at {place(plan.stake)}."
   text.add(fences.join("") + things)

@@ -2,26 +2,26 @@
 import ./garden { Garden }
 import ./lawn { Lawn }
 import ./layout { Layout, is_sound }
-import ./levels { Level }
+import ./levels { Challenge, Kind, Level }
 import ./plan { Plan, keeps_limits }
 import ./report { Report, Targets }
 
-pub const my_id = "mine"
-pub const friends_id = "friend"
 pub const least_to_send = 10
 
-pub fn my_garden(layout: Layout) -> Level {
+fn set_out(layout: Layout, kind: Kind, title: Str, advice: Str) -> Level {
   Level {
-    id: my_id,
-    title: "My Garden",
-    advice: "Lay out a garden of your own, find a good plan, and send a friend the link.",
+    title,
+    advice,
     garden: layout.garden(),
     fence_allowance: layout.fence_allowance,
     opening_plan: layout.opening_plan(),
-    targets: none,
-    gardeners_plan: none,
-    maker: :player(layout),
+    kind,
   }
+}
+
+pub fn my_garden(layout: Layout) -> Level {
+  advice = "Lay out a garden of your own, find a good plan, and send a friend the link."
+  set_out(layout, :mine(layout), "My Garden", advice)
 }
 
 pub fn is_good_enough_to_send(report: Report) -> Bool {
@@ -43,8 +43,7 @@ pub spec fn is_fit_to_send(plan: Plan, layout: Layout) -> Bool {
 }
 
 pub spec fn can_be_won(level: Level) -> Bool {
-  level.gardeners_plan is some(plan)
-    and level.targets is some(targets)
+  level.challenge() is some(Challenge { targets, gardeners_plan: plan })
     and keeps_limits(plan, level.garden, level.fence_allowance)
     and outcome(plan, level.garden).losses.is_empty()
     and outcome(plan, level.garden).rosette(targets) == :gold
@@ -54,15 +53,16 @@ pub spec fn can_be_won(level: Level) -> Bool {
 pub fn friends_garden(layout: Layout, plan: Plan) -> Level? {
   claim (result is none) == not (is_sound(layout) and is_fit_to_send(plan, layout))
   claim if result is some(level) {
-    level.maker == :friend(layout)
-      and level.id == "friend"
+    level.kind is :friends(sent, challenge)
+      and sent == layout
+      and challenge.gardeners_plan == plan
+      and level.id() == "friend"
       and level.garden == layout.garden()
       and level.fence_allowance == layout.fence_allowance
-      and level.gardeners_plan == plan
       and can_be_won(level)
   }
 
-  claim if result is some(level) and level.targets is some(targets) {
+  claim if result is some(level) and level.challenge() is some(Challenge { targets, .. }) {
     targets.gold == outcome(plan, level.garden).percent_mown()
       and 10 * targets.silver <= 9 * targets.gold < 10 * (targets.silver + 1)
       and 10 * targets.bronze <= 8 * targets.gold < 10 * (targets.bronze + 1)
@@ -72,13 +72,8 @@ pub fn friends_garden(layout: Layout, plan: Plan) -> Level? {
   report = outcome(plan, layout.garden())
   if not is_good_enough_to_send(report) { return none }
   gold = report.percent_mown()
-  Level {
-    ..my_garden(layout),
-    id: friends_id,
-    title: "A Friend's Garden",
-    advice: "A friend laid this out. Mow as much as they did to win gold.",
-    targets: Targets { bronze: gold * 8 / 10, silver: gold * 9 / 10, gold },
-    gardeners_plan: plan,
-    maker: :friend(layout),
-  }
+  targets = Targets { bronze: gold * 8 / 10, silver: gold * 9 / 10, gold }
+  kind = Kind.friends(layout, Challenge { targets, gardeners_plan: plan })
+  advice = "A friend laid this out. Mow as much as they did to win gold."
+  set_out(layout, kind, "A Friend's Garden", advice)
 }

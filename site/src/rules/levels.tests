@@ -11,7 +11,9 @@ const counted = [
   (1299, 1704),
 ]
 
-fn targets_in(level: Level) -> Targets { level.targets else panic("it has no targets") }
+fn targets_in(level: Level) -> Targets {
+  level.challenge()?.targets else panic("it has no targets")
+}
 
 test "every garden can be won, and its plans keep to its limits" {
   i = each(0..all.size)
@@ -82,13 +84,13 @@ test "no garden opens already won" {
 }
 
 test "the gardens follow each other in order, under the ids that saves and links use" {
-  var level = all[0], ids: List<Text> = [all[0].id]
+  var level = all[0], ids: List<Text> = [all[0].id()]
   while level.next() is some(next) {
-    ids.push(next.id)
+    ids.push(next.id())
     level = next
   }
 
   expect ids.join(" ") == "cottage shed centerpiece avenue walled serpentine corners show"
 }
 
-test "no two levels share an id" { expect Set.of(all.map(level => level.id)).size == all.size }
+test "no two levels share an id" { expect Set.of(all.map(level => level.id())).size == all.size }

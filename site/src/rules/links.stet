@@ -1,7 +1,7 @@
 // What comes after the # in a link. README.md gives the form.
-import ./homemade { can_be_won, friends_garden, friends_id, is_fit_to_send, my_garden }
+import ./homemade { can_be_won, friends_garden, is_fit_to_send, my_garden }
 import ./layout { is_sound }
-import ./levels { Level }
+import ./levels { Level, friends_id }
 import ./notation
 import ./plan { Plan, keeps_limits }
 
@@ -10,20 +10,20 @@ pub data Link { level: Level, plan: Plan? }
 
 // What a link that's copied in this garden opens. It's none if the plan isn't fit to send.
 pub fn Link.from(level: Level, plan: Plan) -> Link? {
-  claim if level.maker is :player(layout) {
+  claim if level.kind is :mine(layout) {
     (result is none) == not (is_sound(layout) and is_fit_to_send(plan, layout))
   } else {
     result == Link { level, plan }
   }
 
-  :player(layout) = level.maker else return Link { level, plan }
+  :mine(layout) = level.kind else return Link { level, plan }
   Link { level: try friends_garden(layout, plan), plan: none }
 }
 
 pub fn Link.write(self) -> Text {
-  var parts: List<Text> = [@level.id]
-  if @level.maker is :friend(layout) and @level.gardeners_plan is some(plan) {
-    parts.extend([notation.write_layout(layout), notation.write_plan(plan)])
+  var parts: List<Text> = [@level.id()]
+  if @level.kind is :friends(layout, challenge) {
+    parts.extend([notation.write_layout(layout), notation.write_plan(challenge.gardeners_plan)])
   }
 
   if @plan is some(plan) { parts.push(notation.write_plan(plan)) }
@@ -33,14 +33,14 @@ pub fn Link.write(self) -> Text {
 // This is none for a link that's been chewed.
 pub fn Link.parse(text: Str) -> Link? {
   claim if result is some(link) {
-    match link.level.maker {
-      :gardener => levels.all.has(link.level)
-      :friend(layout) => is_sound(layout) and can_be_won(link.level)
-      :player(_) => false
+    match link.level.kind {
+      :gardeners(_, _) => levels.all.has(link.level)
+      :friends(layout, _) => is_sound(layout) and can_be_won(link.level)
+      :mine(_) => false
     }
   }
 
-  claim if result is some(link) { link.level.id != "mine" and not link.level.id.has(':') }
+  claim if result is some(link) { link.level.id() != "mine" and not link.level.id().has(':') }
   claim if result is some(link) and link.plan is some(plan) {
     keeps_limits(plan, link.level.garden, link.level.fence_allowance)
   }

@@ -5,7 +5,7 @@ import ./sketches { Sketch }
 
 const yard = "2,red_emperor-5000-4000-800,white_dream-8500-6500-500,wall-3500-2000-3500-6000,shed-7000-1000-9000-2500"
 
-fn targets_of(text: Str) -> Targets? { Link.parse(text)?.level.targets }
+fn targets_of(text: Str) -> Targets? { Link.parse(text)?.level.challenge()?.targets }
 
 test "gold is what the sender's plan mows, and the others are nine and eight tenths of it" {
   expect targets_of("friend:{yard}:4200-2000-4000") == Targets { bronze: 39, silver: 44, gold: 49 }
@@ -53,7 +53,7 @@ test "a link that's cut between two fences opens as if it were whole" {
 test "a link in any of the eight gardens is as it always was, and reads back" (seed: u64) {
   Sketch { level, plan } = Sketch(seed)
   link = Link { level, plan }
-  expect link.write() == "{level.id}:{notation.write_plan(plan)}"
+  expect link.write() == "{level.id()}:{notation.write_plan(plan)}"
   expect Link.parse(link.write()) == link
 }
 

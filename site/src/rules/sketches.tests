@@ -76,7 +76,7 @@ fn ends_in(garden: Garden) -> List<Point> {
 }
 
 pub fn gardeners_plan_in(level: Level) -> Plan {
-  level.gardeners_plan else panic("it has no gardener's plan")
+  level.challenge()?.gardeners_plan else panic("it has no gardener's plan")
 }
 
 pub fn all_pegs() -> List<Point> {
@@ -102,7 +102,7 @@ test "sketches take in every garden, with a long rope and all of its fences" {
   sketches = List.filled_by(100, seed => Sketch(u64(seed)))
   busy =
     sketches.filter(it => it.plan.rope > 8000 and it.plan.fences.size == it.level.fence_allowance)
-  for level in levels.all { expect busy.any(sketch => sketch.level.id == level.id) }
+  for level in levels.all { expect busy.any(sketch => sketch.level.id() == level.id()) }
 }
 
 test "random layouts run from a lone bed to all that's allowed" {

@@ -13,7 +13,7 @@ const borrowed_mark = "borrowed:"
 
 // A step in My Garden starts with its layout, so that the two are saved and undone together.
 pub fn write_step(entry: Entry, level: Level) -> Text {
-  :player(layout) = level.maker else return write_entry(entry)
+  :mine(layout) = level.kind else return write_entry(entry)
   "{write_layout(layout)}:{write_entry(entry)}"
 }
 
@@ -25,7 +25,7 @@ fn write_entry(entry: Entry) -> Text {
 pub fn layout_in(step: Str) -> Layout { parse_layout(step.cut(':').0) else first_layout }
 
 pub fn entry_in(step: Str, level: Level) -> Entry {
-  parse_entry(if level.maker is :player(_) { step.cut(':').1 else "" } else { step }, level)
+  parse_entry(if level.kind is :mine(_) { step.cut(':').1 else "" } else { step }, level)
 }
 
 // Text that's damaged gives the level's opening plan.
@@ -40,10 +40,10 @@ fn parse_entry(text: Str, level: Level) -> Entry {
 
 // Saving can't turn a borrowed plan into the player's own, or the other way round, in any garden.
 pub proof fn a_step_keeps_its_mark(entry: Entry, level: Level, read_in: Level) {
-  require (level.maker is :player(_)) == (read_in.maker is :player(_))
+  require (level.kind is :mine(_)) == (read_in.kind is :mine(_))
 
   spec back = entry_in(write_step(entry, level), read_in)
   claim back.is_borrowed == entry.is_borrowed or back == Entry { plan: read_in.opening_plan }
 
-  if level.maker is :player(layout) { a_layout_has_no_colon(layout) }
+  if level.kind is :mine(layout) { a_layout_has_no_colon(layout) }
 }
