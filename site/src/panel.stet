@@ -28,7 +28,7 @@ pub view Panel() {
       if pasture.phase == :planning and game.level.kind is :mine(_) { <LayOutButton/> }
       if pasture.phase == :planning and game.level.kind is :friends(_, _) { <CopyButton/> }
       if not landscaper.is_at_work { <MainButton/> }
-      if pasture.rosette is not none and game.level.next() is some(next) {
+      if pasture.next_garden is some(next) {
         <button class="primary" on.click={if is_single(event) { pasture.move_to(next) }}>
           "Next garden" <Icon name={icons.arrow_right}/>
         </button>

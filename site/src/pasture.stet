@@ -38,9 +38,11 @@ pub live phase: Phase = match @outing?.is_done {
 // This is a forecast until she's let loose, and then a running count.
 pub live tally = if @outing is some(outing) { Report(outing.lawn) } else { Report(survey.outcome) }
 
-// This is won only if the plan is the player's own.
-pub live rosette = if @phase == :done and game.level.challenge()?.targets is some(targets) {
-  @tally.rosette(targets)
+// A grazing that's good enough for a rosette leads on, even if its plan is borrowed and wins none.
+pub live next_garden: Level? = if @phase == :done
+    and game.level.challenge() is some(challenge)
+    and @tally.rosette(challenge.targets) is not none {
+  game.level.next()
 } else {
   none
 }

@@ -3,28 +3,20 @@ import ./game
 import ./meter { Ribbon }
 import ./pasture
 import ./rules/homemade { is_good_enough_to_send, least_to_send }
-import ./rules/report { Report, Targets }
+import ./rules/report { Report, Rosette, Targets }
 import ./words { no_score }
 
-pub view Verdict() {
-  tally = pasture.tally
+type Ruling { headline: Text, remark: Text, won: Rosette? = none, footnote: Text? = none }
 
+pub view Verdict() {
   <div class="verdict" role="status">
     if pasture.phase == :done {
-      if not game.is_borrowed and pasture.rosette is some(rosette) {
-        <span class="prize"><Ribbon rosette={rosette}/></span>
-      }
-      (headline, remark) = if game.level.challenge()?.targets is some(targets) {
-        judgment(tally, targets, game.is_borrowed)
-      } else {
-        fitness(tally)
-      }
+      ruling = ruling_on(pasture.tally, game.level.challenge()?.targets, game.is_borrowed)
+      if ruling.won is some(rosette) { <span class="prize"><Ribbon rosette={rosette}/></span> }
       <div>
-        <h3>{headline}</h3>
-        <p>{remark}</p>
-        if game.is_borrowed and game.level.kind is :mine(_) {
-          <p class="unscored">{no_score}</p>
-        }
+        <h3>{ruling.headline}</h3>
+        <p>{ruling.remark}</p>
+        if ruling.footnote is some(footnote) { <p class="unscored">{footnote}</p> }
       </div>
     } else {
       <div><h3>"Munch, munch…"</h3><p>"She won't stop while there's anything in reach."</p></div>
@@ -32,34 +24,51 @@ pub view Verdict() {
   </div>
 }
 
-fn judgment(tally: Report, targets: Targets, is_borrowed: Bool) -> (Text, Text) {
-  if tally.tulips_lost() > 0 {
-    return ("Oh no, the tulips!", "There's no rosette unless she leaves every one standing.")
+// My Garden has no targets, so a plan there is judged by whether it can be sent.
+fn ruling_on(tally: Report, targets: Targets?, is_borrowed: Bool) -> Ruling {
+  match (targets, is_borrowed) {
+    (none, false) => fitness(tally)
+    (none, true) => Ruling { ..fitness(tally), footnote: no_score }
+    (some(_), _) if tally.tulips_lost() > 0 =>
+      lost_tulips("There's no rosette unless she leaves every one standing.")
+    (some(it), false) => award(tally, it)
+    (some(it), true) => would_be_award(tally, it)
   }
+}
 
-  if is_borrowed {
-    prize = tally.rosette(targets)?.name else "no rosette"
-    return ("A borrowed plan", "It would win {prize}. Move the stake or a fence to make it yours.")
-  }
+fn lost_tulips(remark: Str) -> Ruling { Ruling { headline: "Oh no, the tulips!", remark } }
 
-  headline = tally.rosette(targets).map(won => "{won.title} rosette!") else "Still rather shaggy"
+fn award(tally: Report, targets: Targets) -> Ruling {
+  won = tally.rosette(targets)
+  headline = won.map(it => "{it.title} rosette!") else "Still rather shaggy"
   remark = match targets.shortfall_at(tally.percent_mown()) {
     some(short) => "Another {short.percent}% would win {short.rosette.name}."
     none => "The gardener is thinking of selling the mower."
   }
 
-  (headline, remark)
+  Ruling { headline, remark, won }
 }
 
-// My Garden has no rosettes, so a plan there is judged by whether it can be sent.
-fn fitness(tally: Report) -> (Text, Text) {
+fn would_be_award(tally: Report, targets: Targets) -> Ruling {
+  prize = tally.rosette(targets)?.name else "no rosette"
+  remark = "It would win {prize}. Move the stake or a fence to make it yours."
+  Ruling { headline: "A borrowed plan", remark }
+}
+
+fn fitness(tally: Report) -> Ruling {
   if is_good_enough_to_send(tally) {
-    ("Ready to send", "Copy a link, and see whether a friend can match it.")
+    Ruling {
+      headline: "Ready to send",
+      remark: "Copy a link, and see whether a friend can match it.",
+    }
   } else if tally.tulips_lost() > 0 {
-    ("Oh no, the tulips!", "It can't be sent unless she leaves every one standing.")
+    lost_tulips("It can't be sent unless she leaves every one standing.")
   } else {
     short = least_to_send - tally.percent_mown()
-    ("Still rather shaggy", "Another {short}% would make it fit to send.")
+    Ruling {
+      headline: "Still rather shaggy",
+      remark: "Another {short}% would make it fit to send.",
+    }
   }
 }
 
