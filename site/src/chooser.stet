@@ -2,11 +2,12 @@
 import ./game
 import ./meter { Ribbon }
 import ./pasture
+import ./scores
 
 pub view Chooser() {
   <nav aria-label="Gardens">
     for i, level in game.row key level.id() {
-      rosette = level.challenge()?.targets.rosette_for(game.best_in(level) else 0)
+      rosette = level.challenge()?.targets.rosette_for(scores.best_in(level) else 0)
       label = if rosette is some(won) { "{level.title}, {won.name}" } else { level.title }
       <button
         aria-label={label}

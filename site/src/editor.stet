@@ -1,6 +1,7 @@
 // The player's edits to the plan. Any other edit ends a drag that's under way, so that letting go
 // can't bring back an older plan. While My Garden is being laid out, the pointer is
 // landscaper.stet's.
+import ./changes
 import ./game
 import ./landscaper
 import ./messages
@@ -78,7 +79,7 @@ pub fn release(point: Point) {
   landscaper.release()
   ended = @held.take() else return
   if ended.is_drag {
-    game.adopt(ended.draft)
+    changes.adopt(ended.draft)
     if ended.draft != ended.before { @objection = none }
   } else if ended.grip == :grass and @selected is none {
     propose(Plan { ..game.plan, stake: nearest_peg(point) })
@@ -105,13 +106,13 @@ pub fn let_go() {
 fn propose(next: Plan) {
   let_go()
   @objection = game.level.objection_to(next)
-  if @objection is none { game.adopt(next) }
+  if @objection is none { changes.adopt(next) }
 }
 
 // `source` is a sentence that says where the plan came from.
 pub fn borrow(other: Plan, source: Str) {
   let_go()
-  if game.borrow(other) {
+  if changes.borrow(other) {
     messages.show("{source} Undo brings yours back.", promises_undo: true)
   } else {
     messages.show("You already have this plan.")
@@ -120,13 +121,13 @@ pub fn borrow(other: Plan, source: Str) {
 
 pub fn start_over() {
   let_go()
-  game.start_over()
+  changes.start_over()
 }
 
 pub fn set_rope(length: Int) {
   rope = RopeLength.of(length) else return
   if rope == game.plan.rope { return }
-  game.adopt(Plan { ..game.plan, rope }, amends: @is_adjusting_rope)
+  changes.adopt(Plan { ..game.plan, rope }, amends: @is_adjusting_rope)
   let_go()
   @is_adjusting_rope = true
 }
@@ -142,13 +143,13 @@ pub fn release_rope() { set_rope(@held_rope.take() else return) }
 pub fn undo() {
   let_go()
   messages.dismiss()
-  game.step_back()
+  changes.undo()
 }
 
 pub fn redo() {
   let_go()
   messages.dismiss()
-  game.step_forward()
+  changes.redo()
 }
 
 pub fn remove_selected() {

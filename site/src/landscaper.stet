@@ -1,11 +1,13 @@
 // The player's edits to My Garden's layout. editor.stet passes the pointer on to this while it's
 // at work.
+import ./changes
 import ./game
 import ./messages
 import ./rules/digging { Digging, Handle, Tool, handle_at }
 import ./rules/geometry { Point }
 import ./rules/homemade { my_garden }
 import ./rules/layout { Flaw, Layout, Thing }
+import ./saves
 
 pub var is_at_work = false
 
@@ -16,7 +18,7 @@ pub var selected: Int? = none
 pub var flaw: Flaw? = none
 var hovered: Handle? = none
 
-pub live draft = @held?.draft else game.my_layout
+pub live draft = @held?.draft else saves.my_layout
 
 // This is the one on the screen, which may be partway through a drag.
 pub live level = if @is_at_work { my_garden(@draft) } else { game.level }
@@ -25,7 +27,7 @@ pub live handle: Handle? = if @held is some(held) { held.handle } else { @hovere
 
 // Another tab may have just removed it.
 pub live selection: Thing? = if @selected is some(index) {
-  game.my_layout.things.get(index)
+  saves.my_layout.things.get(index)
 } else {
   none
 }
@@ -46,9 +48,9 @@ pub fn press(point: Point, leeway: F64) {
   @held = none
   @flaw = none
   if @tool is some(tool) {
-    @held = Digging.add(game.my_layout, tool, point)
-  } else if handle_at(game.my_layout, point, leeway, selected: @selected) is some(handle) {
-    @held = Digging.grab(game.my_layout, handle, point, leeway)
+    @held = Digging.add(saves.my_layout, tool, point)
+  } else if handle_at(saves.my_layout, point, leeway, selected: @selected) is some(handle) {
+    @held = Digging.grab(saves.my_layout, handle, point, leeway)
     @selected = handle.index
   } else {
     @selected = none
@@ -62,14 +64,14 @@ pub fn move_to(point: Point, leeway: F64) {
     held.drag_to(point, game.plan)
     @flaw = held.flaw
   } else if @tool is none {
-    @hovered = handle_at(game.my_layout, point, leeway, selected: @selected)
+    @hovered = handle_at(saves.my_layout, point, leeway, selected: @selected)
   }
 }
 
 // If a new thing is refused, its tool stays in hand for another try.
 pub fn release() {
   ended = @held.take() else return
-  game.lay_out(ended.draft)
+  changes.lay_out(ended.draft)
   if ended.handle.index < ended.draft.things.size {
     @selected = ended.handle.index
     @tool = none
@@ -94,18 +96,20 @@ fn propose(next: Layout) {
   @held = none
   messages.dismiss()
   @flaw = next.flaw_under(game.plan)
-  if @flaw is none { game.lay_out(next) }
+  if @flaw is none { changes.lay_out(next) }
 }
 
-pub fn set_allowance(fence_allowance: Int) { propose(Layout { ..game.my_layout, fence_allowance }) }
+pub fn set_allowance(fence_allowance: Int) {
+  propose(Layout { ..saves.my_layout, fence_allowance })
+}
 
 pub fn change_selected(thing: Thing) {
   index = @selected else return
-  propose(game.my_layout.with_thing(index, thing))
+  propose(saves.my_layout.with_thing(index, thing))
 }
 
 pub fn remove_selected() {
-  var next = copy game.my_layout
+  var next = copy saves.my_layout
   _ = next.things.remove(@selected else return)
   propose(next)
   if @flaw is none { let_go() }

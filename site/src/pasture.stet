@@ -7,6 +7,7 @@ import ./rules/grazing { Grazing }
 import ./rules/lawn { Lawn }
 import ./rules/levels { Level }
 import ./rules/report { Report }
+import ./scores
 import ./sound
 import ./survey
 
@@ -72,8 +73,10 @@ fn skip_to_end() {
   keep_score()
 }
 
+// The level and the entry are still those that she was let loose on, since nothing changes them
+// while she's out.
 fn keep_score() {
-  if @phase == :done { game.record_score(@tally) }
+  if @phase == :done { scores.record(game.level, game.entry, @tally) }
 }
 
 pub fn move_to(level: Level) {

@@ -2,12 +2,14 @@
 // a garden that came by one.
 import browser
 import router
+import ./changes
 import ./editor
 import ./game
 import ./messages
 import ./pasture
-import ./rules/homemade { least_to_send, my_garden }
+import ./rules/homemade { least_to_send }
 import ./rules/links { Link }
+import ./saves
 
 pub action copy_link() {
   skip if running
@@ -40,14 +42,15 @@ task follow_link {
 }
 
 fn open(link: Link) {
-  is_new_layout = link.level.kind is :friends(_, _) and game.keep_friends_garden(link.level)
+  is_new_layout = saves.is_new_layout(link.level)
+  if link.level.kind is :friends(_, _) { saves.keep_friends_garden(link.level) }
   pasture.move_to(link.level)
   match link.plan {
     none => messages.show("This garden came from a link. Can you match your friend's plan?")
 
     // Each layout has its own steps, so Undo doesn't lead back to the one that was replaced.
     some(plan) if is_new_layout => {
-      _ = game.borrow(plan)
+      _ = changes.borrow(plan)
       messages.show("This garden and plan came from a link.")
     }
     some(plan) => editor.borrow(plan, "This plan came from a link.")
@@ -56,8 +59,8 @@ fn open(link: Link) {
 
 pub fn copy_to_my_garden() {
   (:friends(layout, _), entry) = (copy game.level.kind, copy game.entry) else return
-  pasture.move_to(my_garden(game.my_layout))
-  if game.take_copy(layout, entry) {
+  pasture.move_to(saves.my_garden)
+  if changes.take_copy(layout, entry) {
     messages.show("Copied to My Garden. Undo brings your old one back.", promises_undo: true)
   } else {
     messages.show("My Garden already has this.")
