@@ -1,70 +1,60 @@
 // Every change to a garden's history: a new step, Undo or Redo.
 import ./game
-import ./rules/copying { copy_into }
+import ./rules/arrival
 import ./rules/entry { Entry }
 import ./rules/history { History }
-import ./rules/homemade { my_garden }
 import ./rules/layout { Layout }
+import ./rules/levels { Level }
 import ./rules/plan { Plan }
-import ./rules/step { entry_in, write_step }
+import ./rules/step { Step }
 import ./saves
 
 // An edit that `amends` the last one is undone along with it.
-pub fn adopt(next: Plan, amends: Bool = false) { enter(game.entry.edited_to(next), amends) }
+pub fn adopt(plan: Plan, amends: Bool = false) {
+  make_edit(Step(game.level, game.entry.edited_to(plan)), amends: amends)
+}
 
-pub fn start_over() { enter(Entry { plan: game.level.opening_plan }, false) }
+pub fn start_over() {
+  make_edit(Step(game.level, Entry { plan: game.level.opening_plan }))
+}
 
-fn enter(next: Entry, amends: Bool) {
-  vet(next.plan)
-  if next == game.entry { return }
-  (shown, text) = (write_step(game.entry, game.level), write_step(next, game.level))
+pub fn lay_out(layout: Layout) { make_edit(Step { layout, entry: game.entry }) }
+
+// These two return false if the garden has this already, and so there's nothing to undo.
+pub fn borrow(plan: Plan) -> Bool { receive(game.level, Step(game.level, Entry.borrowed(plan))) }
+
+pub fn copy_to_my_garden(layout: Layout, entry: Entry) -> Bool {
+  receive(saves.my_garden, Step { layout, entry })
+}
+
+pub fn undo() { revise(game.level, (edit it) => it.undo()) }
+
+pub fn redo() { revise(game.level, (edit it) => it.redo()) }
+
+// An edit is compared with what's shown, since it was made from that. So one that changes nothing
+// can't go over a step of another tab's that this one has yet to hear of.
+fn make_edit(next: Step, amends: Bool = false) {
+  vet(game.level, next)
+  shown = Step(game.level, game.entry)
+  if not shown.is_changed_by(next) { return }
 
   // If the last edit was another tab's, its plan stays a step to undo.
-  revise((edit it) => it.adopt(text, amends and it.current == shown))
+  revise(game.level, (edit it) => it.adopt(next.write(), amends and it.current == shown.write()))
 }
 
-pub fn lay_out(next: Layout) {
-  if game.level.kind is not :mine(_) or next.flaw_under(game.plan) is not none {
-    panic("the editor let a bad layout through")
-  }
-
-  if game.level.kind == :mine(next) { return }
-  step = write_step(game.entry, my_garden(next))
-  revise((edit it) => it.adopt(step, false))
+// What arrives from elsewhere is compared with what's saved, since that's what Undo would bring
+// back.
+fn receive(level: Level, next: Step) -> Bool {
+  vet(level, next)
+  revise(level, (edit it) => arrival.receive(edit it, level, next))
 }
 
-// What the garden already has is the saved plan, which a tab where the goat was loose may not show.
-// Returns false if that's this very plan, and so there's nothing to undo.
-pub fn borrow(other: Plan) -> Bool {
-  vet(other)
-  here = copy game.level
-  revise((edit it) => {
-    saved = entry_in(it.current, here)
-    next = saved.replaced_by(other)
-    if next != saved { it.adopt(write_step(next, here), false) }
-    next != saved
-  })
+fn vet(level: Level, next: Step) {
+  if not next.is_allowed_in(level) { panic("a step that breaks the limits got through") }
 }
 
-// Returns false if My Garden already has this layout and this plan.
-pub fn take_copy(layout: Layout, copied: Entry) -> Bool {
-  if game.level.kind is not :mine(_) or layout.flaw_under(copied.plan) is not none {
-    panic("a bad copy got through")
-  }
-
-  revise((edit it) => copy_into(edit it, layout, copied))
-}
-
-fn vet(next: Plan) {
-  if game.level.objection_to(next) is not none { panic("the editor let a bad plan through") }
-}
-
-pub fn undo() { revise((edit it) => it.undo()) }
-
-pub fn redo() { revise((edit it) => it.redo()) }
-
-fn revise<R: Owned>(change: pure fn(edit History) -> R) -> R {
-  answer = saves.change_history(game.level, change)
+fn revise<R: Owned>(level: Level, change: pure fn(edit History) -> R) -> R {
+  answer = saves.change_history(level, change)
   game.catch_up()
   answer
 }

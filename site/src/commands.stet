@@ -1,8 +1,10 @@
 // What the toolbar and the keyboard's shortcuts do.
 import widgets/shortcuts
+import ./changes
 import ./editor
 import ./game
 import ./landscaper
+import ./messages
 import ./pasture
 import ./rules/plan { rope_step }
 import ./sharing
@@ -68,7 +70,8 @@ pub fn run(command: Command) {
 
 fn peek() {
   plan = game.level.challenge()?.gardeners_plan else return
-  editor.borrow(plan, "This is the gardener's plan.")
+  editor.let_go()
+  messages.show_borrowed("This is the gardener's plan.", changes.borrow(plan))
 }
 
 pub fn close_help() { @shows_help = false }

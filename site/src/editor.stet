@@ -109,16 +109,6 @@ fn propose(next: Plan) {
   if @objection is none { changes.adopt(next) }
 }
 
-// `source` is a sentence that says where the plan came from.
-pub fn borrow(other: Plan, source: Str) {
-  let_go()
-  if changes.borrow(other) {
-    messages.show("{source} Undo brings yours back.", promises_undo: true)
-  } else {
-    messages.show("You already have this plan.")
-  }
-}
-
 pub fn start_over() {
   let_go()
   changes.start_over()

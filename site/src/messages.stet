@@ -21,4 +21,13 @@ pub action show(text: Str, is_error: Bool = false, promises_undo: Bool = false) 
   dismiss()
 }
 
+// `source` is a sentence that says where the plan came from, and `is_step` is whether it made one.
+pub fn show_borrowed(source: Str, is_step: Bool) {
+  if is_step {
+    show("{source} Undo brings yours back.", promises_undo: true)
+  } else {
+    show("You already have this plan.")
+  }
+}
+
 pub fn dismiss() { @latest = none }

@@ -7,7 +7,7 @@ import ./rules/homemade
 import ./rules/levels { Level, my_id }
 import ./rules/links { Link }
 import ./rules/save_keys { steps_key }
-import ./rules/step { layout_in, write_step }
+import ./rules/step { Step, layout_in }
 
 type Histories = distinct Map<Text, History>
 type OlderPlans = distinct Map<Text, Text>
@@ -56,7 +56,7 @@ pub fn keep_friends_garden(sent: Level) {
 pub fn history_of(level: Level) -> History {
   @histories.value.value.get(steps_key(level)) else History(
     @older_plans.value.value.get(level.id())
-      else write_step(Entry { plan: level.opening_plan }, level)
+      else Step(level, Entry { plan: level.opening_plan }).write()
   )
 }
 

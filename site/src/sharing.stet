@@ -3,7 +3,6 @@
 import browser
 import router
 import ./changes
-import ./editor
 import ./game
 import ./messages
 import ./pasture
@@ -45,22 +44,26 @@ fn open(link: Link) {
   is_new_layout = saves.is_new_layout(link.level)
   if link.level.kind is :friends(_, _) { saves.keep_friends_garden(link.level) }
   pasture.move_to(link.level)
-  match link.plan {
-    none => messages.show("This garden came from a link. Can you match your friend's plan?")
+  plan = link.plan else {
+    messages.show("This garden came from a link. Can you match your friend's plan?")
+    return
+  }
 
-    // Each layout has its own steps, so Undo doesn't lead back to the one that was replaced.
-    some(plan) if is_new_layout => {
-      _ = changes.borrow(plan)
-      messages.show("This garden and plan came from a link.")
-    }
-    some(plan) => editor.borrow(plan, "This plan came from a link.")
+  is_step = changes.borrow(plan)
+
+  // Each layout has its own steps, so Undo doesn't lead back to the one that was replaced.
+  if is_new_layout {
+    messages.show("This garden and plan came from a link.")
+  } else {
+    messages.show_borrowed("This plan came from a link.", is_step)
   }
 }
 
 pub fn copy_to_my_garden() {
-  (:friends(layout, _), entry) = (copy game.level.kind, copy game.entry) else return
+  :friends(layout, _) = game.level.kind else return
+  is_step = changes.copy_to_my_garden(layout, game.entry)
   pasture.move_to(saves.my_garden)
-  if changes.take_copy(layout, entry) {
+  if is_step {
     messages.show("Copied to My Garden. Undo brings your old one back.", promises_undo: true)
   } else {
     messages.show("My Garden already has this.")

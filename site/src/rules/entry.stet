@@ -4,12 +4,19 @@ import ./report { Report }
 
 pub data Entry { plan: Plan, is_borrowed: Bool = false }
 
-// The gardener's plan or a link's takes this one's place.
-pub fn Entry.replaced_by(self, other: Plan) -> Entry {
-  claim result.plan == other
-  claim if other == @plan { result == self } else { result.is_borrowed }
+// This is how the gardener's plan or a link's arrives.
+pub fn Entry.borrowed(plan: Plan) -> Entry {
+  claim result.plan == plan and result.is_borrowed
 
-  if other == @plan { self } else { Entry { plan: other, is_borrowed: true } }
+  Entry { plan, is_borrowed: true }
+}
+
+// Borrowing the plan that's already there doesn't take it from its owner.
+pub fn Entry.replaced_by(self, other: Entry) -> Entry {
+  claim result.plan == other.plan
+  claim if other.plan == @plan and other.is_borrowed { result == self } else { result == other }
+
+  if other == Entry.borrowed(@plan) { self } else { other }
 }
 
 pub fn Entry.edited_to(self, next: Plan) -> Entry {
@@ -33,11 +40,15 @@ pub fn Entry.score(self, report: Report) -> Int? {
 
 pub proof fn watching_wins_nothing(yours: Entry, other: Plan, rope: RopeLength, report: Report) {
   require other != yours.plan
-  claim yours.replaced_by(other).edited_to(Plan { ..other, rope }).score(report) is none
+
+  spec watched = yours.replaced_by(Entry.borrowed(other))
+  claim watched.edited_to(Plan { ..other, rope }).score(report) is none
 }
 
 // No edit can cost a player their score, and nor can a link to the plan that they already have.
 pub proof fn your_own_always_counts(yours: Entry, next: Plan, report: Report) {
   require not yours.is_borrowed and report.losses.is_empty()
-  claim yours.edited_to(next).replaced_by(next).score(report) == report.percent_mown()
+
+  spec kept = yours.edited_to(next).replaced_by(Entry.borrowed(next))
+  claim kept.score(report) == report.percent_mown()
 }

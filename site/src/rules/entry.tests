@@ -22,9 +22,9 @@ test "a change to the rope doesn't, and nor does an edit that changes nothing" {
 }
 
 test "a plan that arrives is borrowed unless it's exactly the one that's there" {
-  expect Entry { plan: lent }.replaced_by(lent) == Entry { plan: lent }
-  expect borrowed.replaced_by(lent) == borrowed
-  expect Entry { plan: Plan { ..lent, rope: 2100 } }.replaced_by(lent) == borrowed
+  expect Entry { plan: lent }.replaced_by(Entry.borrowed(lent)) == Entry { plan: lent }
+  expect borrowed.replaced_by(Entry.borrowed(lent)) == borrowed
+  expect Entry { plan: Plan { ..lent, rope: 2100 } }.replaced_by(Entry.borrowed(lent)) == borrowed
 }
 
 test "only the player's own plan scores, and only with no tulip lost" {

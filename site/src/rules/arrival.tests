@@ -1,9 +1,13 @@
-import ./layout { first_layout }
+import ./entry { Entry }
+import ./layout { Layout, first_layout }
 import ./plan { Plan }
 import ./sketches { Sketch, any_layout }
+import ./step { entry_in }
 
-fn garden_with(layout: Layout, entry: Entry) -> History {
-  History(write_step(entry, my_garden(layout)))
+fn garden_with(layout: Layout, entry: Entry) -> History { History(Step { layout, entry }.write()) }
+
+fn copy_into(edit mine: History, layout: Layout, entry: Entry) -> Bool {
+  receive(edit mine, my_garden(first_layout), Step { layout, entry })
 }
 
 test "a copy reads back as it was made, and one Undo takes it back" (seed: u64, is_borrowed: Bool) {
@@ -48,4 +52,16 @@ test "another allowance or another rope is enough to make a step" {
 test "a damaged step counts as the garden that it shows" {
   var mine = History("?")
   expect not copy_into(edit mine, first_layout, Entry { plan: first_layout.opening_plan() })
+}
+
+test "a borrowed plan makes a step unless it's the one that's there, whoever's that is" {
+  (cottage, is_borrowed) = (levels.all[0], each(false, true))
+  before = History(Step(cottage, Entry { plan: cottage.opening_plan, is_borrowed }).write())
+  var history = copy before
+  expect not receive(edit history, cottage, Step(cottage, Entry.borrowed(cottage.opening_plan)))
+  expect history == before
+
+  other = Step(cottage, Entry.borrowed(Plan { ..cottage.opening_plan, rope: 2100 }))
+  expect receive(edit history, cottage, other)
+  expect Step.parse(history.current, cottage) == other and history.earlier == [before.current]
 }
