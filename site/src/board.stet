@@ -1,10 +1,10 @@
 // The picture of the garden, which is a stack of three canvases. The ground and the shade are
 // repainted only when they change. The scene is always moving, so it's painted on every frame.
 import browser
+import ./controls
 import ./editor
 import ./game
 import ./keyboard
-import ./landscaper
 import ./paint/brushes { Pen, blank_pen }
 import ./paint/gap { paint_gaps }
 import ./paint/ground
@@ -61,7 +61,7 @@ fn paint_ground(pen: Pen) {
     ground.paint_tufts(pen, survey.plants, [])
   }
 
-  for bed in landscaper.garden.beds { ground.paint_bed(pen, bed) }
+  for bed in survey.garden.beds { ground.paint_bed(pen, bed) }
   ground.paint_hedge(pen)
 }
 
@@ -71,7 +71,7 @@ pub view Board() {
   var shade_wipes = 0
 
   task show_ground {
-    restart on @pixels, @ground_wipes, landscaper.garden, pasture.phase, pasture.mouthfuls
+    restart on @pixels, @ground_wipes, survey.garden, pasture.phase, pasture.mouthfuls
 
     await next_draw()
     if layer("ground") is some(pen) { paint_ground(pen) }
@@ -105,14 +105,14 @@ pub view Board() {
     tabindex="0"
     class.loose={pasture.phase != :planning}
     class.fills-screen={@fills_screen}
-    class.can-grab={editor.can_grab}
+    class.can-grab={controls.can_grab}
     on.keydown={keyboard.press(event)}
-    on.blur={editor.lose_focus()}
+    on.blur={controls.end(:focus_left)}
     on.pointerdown={pointer.down(event)}
     on.pointermove={pointer.move(event)}
     on.pointerup={pointer.up(event)}
     on.pointercancel={pointer.cancel(event)}
-    on.pointerleave={editor.leave()}
+    on.pointerleave={controls.end(:pointer_left)}
     on.mount={watch(element)}
   >
     <canvas id="ground" on.mount={element.on_contextrestored(_ => @ground_wipes += 1)}></canvas>

@@ -1,9 +1,9 @@
 // What the toolbar and the keyboard's shortcuts do.
 import widgets/shortcuts
 import ./changes
+import ./controls
 import ./editor
 import ./game
-import ./landscaper
 import ./messages
 import ./pasture
 import ./rules/plan { rope_step }
@@ -26,11 +26,11 @@ pub table Command | label: Str                          | keys: Str {
 }
 
 pub live available = Command.all.filter(command => match command {
-  :go_on | :shorten | :lengthen if landscaper.is_at_work => false
+  :go_on | :shorten | :lengthen if controls.is_laying_out => false
   :go_on | :share | :mute | :help => true
   _ if pasture.phase != :planning => false
   :peek => game.level.challenge() is not none
-  :remove => editor.has_selection
+  :remove => controls.has_selection
   :undo => not game.history.earlier.is_empty()
   :redo => not game.history.later.is_empty()
   else => true
@@ -56,11 +56,11 @@ pub fn run(command: Command) {
     :go_on => pasture.go_on()
     :shorten => editor.set_rope(game.plan.rope - rope_step)
     :lengthen => editor.set_rope(game.plan.rope + rope_step)
-    :remove => editor.remove_selected()
-    :cancel => editor.let_go()
-    :undo => editor.undo()
-    :redo => editor.redo()
-    :start_over => editor.start_over()
+    :remove => controls.remove_selected()
+    :cancel => controls.end(:moved_on)
+    :undo => undo()
+    :redo => redo()
+    :start_over => start_over()
     :peek => peek()
     :share => sharing.copy_link()
     :mute => sound.toggle()
@@ -68,9 +68,26 @@ pub fn run(command: Command) {
   }
 }
 
+fn undo() {
+  controls.end(:moved_on)
+  messages.dismiss()
+  changes.undo()
+}
+
+fn redo() {
+  controls.end(:moved_on)
+  messages.dismiss()
+  changes.redo()
+}
+
+fn start_over() {
+  controls.end(:moved_on)
+  changes.start_over()
+}
+
 fn peek() {
   plan = game.level.challenge()?.gardeners_plan else return
-  editor.let_go()
+  controls.end(:moved_on)
   messages.show_borrowed("This is the gardener's plan.", changes.borrow(plan))
 }
 

@@ -1,6 +1,7 @@
 // The lines under the garden, which say what a drag would do or why it didn't. Every message goes
 // here too, where there's room kept for it.
 import notices { Notices }
+import ./controls
 import ./editor
 import ./landscaper
 import ./messages
@@ -12,7 +13,7 @@ pub view Hint() {
     <p class="hint" role="status">
       if messages.current is some(message) {
         <b class="message" class.objection={message.is_error}>{message.text}</b>
-      } else if landscaper.is_at_work {
+      } else if controls.is_laying_out {
         <span class.objection={landscaper.flaw is not none}>
           {landscaper.flaw?.message else @layout_advice}
         </span>

@@ -1,29 +1,25 @@
-// The player's edits to My Garden's layout. editor.stet passes the pointer on to this while it's
-// at work.
+// The player's edits to My Garden's layout.
 import ./changes
+import ./ending { Ending }
 import ./game
 import ./messages
 import ./rules/digging { Digging, Handle, Tool, handle_at }
 import ./rules/geometry { Point }
-import ./rules/homemade { my_garden }
 import ./rules/layout { Flaw, Layout, Thing }
 import ./saves
-
-pub var is_at_work = false
 
 // This is what the next press adds. With none, a press picks something up.
 pub var tool: Tool? = none
 pub var held: Digging? = none
-pub var selected: Int? = none
+var selected: Int? = none
 pub var flaw: Flaw? = none
 var hovered: Handle? = none
 
 pub live draft = @held?.draft else saves.my_layout
-
-// This is the one on the screen, which may be partway through a drag.
-pub live level = if @is_at_work { my_garden(@draft) } else { game.level }
-pub live garden = @level.garden
 pub live handle: Handle? = if @held is some(held) { held.handle } else { @hovered }
+pub live is_holding = @held is not none
+pub live can_grab = @handle is not none
+pub live has_selection = @selected is not none
 
 // Another tab may have just removed it.
 pub live selection: Thing? = if @selected is some(index) {
@@ -32,14 +28,9 @@ pub live selection: Thing? = if @selected is some(index) {
   none
 }
 
-pub fn set_at_work(is_on: Bool) {
-  let_go()
-  @is_at_work = is_on
-}
-
 pub fn choose(next: Tool) {
   was_chosen = @tool == next
-  let_go()
+  end(:moved_on)
   messages.dismiss()
   if not was_chosen { @tool = next }
 }
@@ -78,18 +69,14 @@ pub fn release() {
   }
 }
 
-pub fn leave() { @hovered = none }
-
-pub fn drop() { @held = none }
-
-pub fn forget_flaw() { @flaw = none }
-
-pub fn let_go() {
-  @tool = none
-  @held = none
-  @selected = none
-  @flaw = none
+pub fn end(ending: Ending) {
   @hovered = none
+  if ending.drag { @held = none }
+  if ending.objection { @flaw = none }
+  if ending.choices {
+    @selected = none
+    @tool = none
+  }
 }
 
 fn propose(next: Layout) {
@@ -112,5 +99,5 @@ pub fn remove_selected() {
   var next = copy saves.my_layout
   _ = next.things.remove(@selected else return)
   propose(next)
-  if @flaw is none { let_go() }
+  if @flaw is none { end(:moved_on) }
 }

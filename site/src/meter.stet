@@ -1,10 +1,10 @@
 // How much of the lawn is mown, beside what each rosette takes.
 import ./game
-import ./landscaper
 import ./pasture
 import ./rules/homemade { least_to_send }
 import ./rules/report { Rosette }
 import ./scores
+import ./survey
 
 pub view Meter() {
   percent = pasture.tally.percent_mown()
@@ -14,7 +14,7 @@ pub view Meter() {
       <span>
         if pasture.phase == :planning { "Lawn in reach " } else { "Lawn mown " }
       </span>
-      if scores.best_in(landscaper.level) is some(best) { <small>"(best {best}%) "</small> }
+      if scores.best_in(survey.level) is some(best) { <small>"(best {best}%) "</small> }
       <b>"{percent}%"</b>
     </p>
     <div class="track" class.spoiled={pasture.tally.tulips_lost() > 0}>

@@ -1,8 +1,7 @@
 // The card beside the garden. One button leads from the plan to the verdict and back again.
 import icons { Icon }
-import ./editor
+import ./controls
 import ./game
-import ./landscaper
 import ./meter { Meter }
 import ./pasture
 import ./planner { Planner }
@@ -16,7 +15,7 @@ pub view Panel() {
     <hgroup><h2>{game.level.title}</h2><p>{game.level.advice}</p></hgroup>
     <Meter/>
     <div class="stage">
-      if landscaper.is_at_work {
+      if controls.is_laying_out {
         <Toolshed/>
       } else if pasture.phase == :planning {
         <Planner/>
@@ -27,7 +26,7 @@ pub view Panel() {
     <div class="actions" tabindex="-1">
       if pasture.phase == :planning and game.level.kind is :mine(_) { <LayOutButton/> }
       if pasture.phase == :planning and game.level.kind is :friends(_, _) { <CopyButton/> }
-      if not landscaper.is_at_work { <MainButton/> }
+      if not controls.is_laying_out { <MainButton/> }
       if pasture.next_garden is some(next) {
         <button class="primary" on.click={if is_single(event) { pasture.move_to(next) }}>
           "Next garden" <Icon name={icons.arrow_right}/>
@@ -53,10 +52,10 @@ view MainButton() {
 
 view LayOutButton() {
   <button
-    class.primary={landscaper.is_at_work}
-    on.click={if is_single(event) { editor.toggle_laying_out() }}
+    class.primary={controls.is_laying_out}
+    on.click={if is_single(event) { controls.set_laying_out(not controls.is_laying_out) }}
   >
-    if landscaper.is_at_work {
+    if controls.is_laying_out {
       <Icon name={icons.check}/> "Done"
     } else {
       <Icon name={icons.pencil_ruler}/> "Lay out"

@@ -1,7 +1,6 @@
 // The goat, from when she's let loose until the player goes back to the plan.
-import ./editor
+import ./controls
 import ./game
-import ./landscaper
 import ./messages
 import ./rules/grazing { Grazing }
 import ./rules/lawn { Lawn }
@@ -62,7 +61,7 @@ pub fn go_on() {
 }
 
 fn let_loose() {
-  editor.let_go()
+  controls.end(:moved_on)
   @outing = Grazing(Lawn(survey.tether, survey.plants), survey.waiting_rope)
   sound.bleat()
   if prefers_stillness() { skip_to_end() }
@@ -81,8 +80,7 @@ fn keep_score() {
 
 pub fn move_to(level: Level) {
   @outing = none
-  editor.let_go()
-  landscaper.set_at_work(false)
+  controls.set_laying_out(false)
   messages.dismiss()
   game.open(level)
 }
@@ -92,7 +90,7 @@ pub fn move_to(level: Level) {
 task follow_other_tabs {
   run while @phase == :planning and game.is_behind
 
-  editor.let_go()
+  controls.end(:moved_on)
   game.catch_up()
 }
 

@@ -1,5 +1,6 @@
 // The controls for making a plan.
 import icons { Icon }
+import ./controls
 import ./editor
 import ./game
 import ./pasture
@@ -79,7 +80,7 @@ view RopeControl() {
       on.input={if @is_touched { editor.slide_rope(value) } else { editor.set_rope(value) }}
       on.pointerdown={if event.touch and not pointer.is_pinch { editor.hold_rope() }}
       on.pointerup={editor.release_rope()}
-      on.pointercancel={editor.cancel_drag()}
+      on.pointercancel={controls.end(:touch_canceled)}
       on.touchstart={@is_touched = true}
       on.touchend={@is_touched = false}
       on.touchcancel={@is_touched = false}

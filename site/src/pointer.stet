@@ -1,7 +1,7 @@
 // Turns a mouse or a finger on the picture into edits. Two fingers are a pinch, and edit nothing.
 import browser
 import vectors { vec2 }
-import ./editor
+import ./controls
 import ./paint/brushes { margin, picture_height, picture_width }
 import ./pasture
 import ./rules/geometry { Point }
@@ -21,29 +21,29 @@ task watch_for_pinches {
 
 fn count_fingers(press: browser.PointerEvent) {
   @is_pinch = press.pointer_type == "touch" and not press.is_primary
-  if @is_pinch { editor.cancel_drag() }
+  if @is_pinch { controls.end(:touch_canceled) }
 }
 
 pub fn down(event: PointerEvent) {
   if pasture.phase != :planning or event.button != 0 { return }
-  if event.touch and (@is_pinch or editor.is_holding or is_near_miss(event)) { return }
+  if event.touch and (@is_pinch or controls.is_holding or is_near_miss(event)) { return }
   @pressed_id = event.id
-  editor.press(point_of(event), leeway_of(event))
+  controls.press(point_of(event), leeway_of(event))
 }
 
 pub fn move(event: PointerEvent) {
   if pasture.phase != :planning or (event.touch and @is_pinch) { return }
-  if not editor.is_holding or event.id == @pressed_id {
-    editor.move_to(point_of(event), leeway_of(event))
+  if not controls.is_holding or event.id == @pressed_id {
+    controls.move_to(point_of(event), leeway_of(event))
   }
 }
 
 pub fn up(event: PointerEvent) {
-  if event.id == @pressed_id { editor.release(point_of(event)) }
+  if event.id == @pressed_id { controls.release(point_of(event)) }
 }
 
 pub fn cancel(event: PointerEvent) {
-  if event.id == @pressed_id { editor.cancel_drag() }
+  if event.id == @pressed_id { controls.end(:touch_canceled) }
 }
 
 // A browser gives the picture a touch that lands just outside it, which may be meant to scroll.

@@ -1,4 +1,5 @@
 // What stands in the garden at this moment.
+import ./controls
 import ./editor
 import ./landscaper
 import ./paint/chalk { Chalk }
@@ -15,14 +16,14 @@ import ./survey
 
 pub live current = if pasture.outing is some(outing) { grazing_scene(outing) } else { @planning }
 
-pub live measure: Tape? = if pasture.phase == :planning and editor.pointed_peg is some(peg) {
-  is_measuring = editor.held is none and editor.grip == :grass
+pub live measure: Tape? = if pasture.phase == :planning and controls.pointed_peg is some(peg) {
+  is_measuring = not editor.is_holding and editor.grip == :grass
   Tape { peg, way: if is_measuring { survey.tether.way_to(peg) } else { none } }
 } else {
   none
 }
 
-pub live marks: Chalk? = if landscaper.is_at_work {
+pub live marks: Chalk? = if controls.is_laying_out {
   Chalk {
     handles: handles_of(landscaper.draft),
     outlined: if landscaper.held is some(held) { held.wanted } else { landscaper.selection },
@@ -33,13 +34,13 @@ pub live marks: Chalk? = if landscaper.is_at_work {
 }
 
 pub live gaps: Set<Point> = if pasture.phase == :planning {
-  narrow_gaps(editor.draft.fences + landscaper.garden.walls)
+  narrow_gaps(editor.draft.fences + survey.garden.walls)
 } else {
   Set()
 }
 
 live planning = Scene {
-  garden: landscaper.garden,
+  garden: survey.garden,
   plan: editor.draft,
   selected: editor.selected,
   tulips: scene.tulips_on(survey.outcome, :in_reach),
