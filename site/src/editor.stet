@@ -5,21 +5,20 @@ import ./game
 import ./rules/geometry { Point }
 import ./rules/gesture { Gesture, Grip, grip_at, nearest_peg }
 import ./rules/plan { Objection, Plan, RopeLength }
+import ./slider
 
-pub var held: Gesture? = none
+var held: Gesture? = none
 pub var selected: Int? = none
 pub var objection: Objection? = none
 var hovered: Grip? = none
 
-// This is the slider's length while a finger has it. Like any drag, it counts once it's let go.
-var held_rope: RopeLength? = none
-
 // A run of changes to the rope is one step to undo.
 var is_adjusting_rope = false
 
-pub live draft = Plan { ..(@held?.draft else game.plan), rope: @held_rope else game.plan.rope }
+pub live draft = Plan { ..(@held?.draft else game.plan), rope: slider.held else game.plan.rope }
 pub live grip: Grip? = if @held is some(held) { held.grip } else { @hovered }
 pub live is_holding = @held is not none
+pub live is_dragging = @held?.is_drag == true
 pub live can_grab = @grip is some(grip) and grip != :grass
 pub live has_selection = @selected is not none
 pub live fences_left = game.level.fence_allowance - @draft.fences.size
@@ -55,7 +54,7 @@ pub fn release(point: Point) {
 pub fn end(ending: Ending) {
   @hovered = none
   if ending.drag { @held = none }
-  if ending.slide { @held_rope = none }
+  if ending.slide { slider.drop() }
   if ending.objection { @objection = none }
   if ending.choices {
     @selected = none
@@ -76,14 +75,6 @@ pub fn set_rope(length: Int) {
   end(:moved_on)
   @is_adjusting_rope = true
 }
-
-pub fn hold_rope() { @held_rope = game.plan.rope }
-
-pub fn slide_rope(length: Int) {
-  if @held_rope is not none { @held_rope = RopeLength.of(length) }
-}
-
-pub fn release_rope() { set_rope(@held_rope.take() else return) }
 
 // Removes the selected fence, or else the newest.
 pub fn remove_fence() {

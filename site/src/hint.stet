@@ -39,7 +39,7 @@ live advice: Literal = match editor.grip {
     "Drag this post to swing the fence. To join it, draw another fence toward it."
   some(:fence(_)) => "Drag this fence to move it, or click to select it."
   _ if editor.selected is not none => "Remove the selected fence, or click the grass to leave it."
-  _ if editor.held?.is_drag == true => "A fence can be up to 2 m long."
+  _ if editor.is_dragging => "A fence can be up to 2 m long."
   _ if editor.fences_left == 0 => "Drag the stake, a fence or a post to move it."
   _ => "Drag across the grass to draw a fence, or click it to set the stake there."
 }

@@ -1,8 +1,3 @@
-.rope { display: grid; grid-template-columns: auto 1fr auto; gap: 0.3rem 0.6rem; align-items: center }
-.rope .caption { grid-column: 1 / -1 }
-.rope input { width: 100%; min-width: 0 }
-.rope label { font: inherit }
-
 .stock { display: flex; justify-content: space-between; align-items: center }
 
 /* This keeps its room while it's empty, so that the controls don't jump. */
@@ -20,7 +15,6 @@
 .warning-light b { color: var(--tone) }
 
 @media (max-width: 760px) and (pointer: coarse) {
-  .rope { row-gap: 0 }
   #borrowed { margin-bottom: -0.3rem }
   .warning-light { padding-block: 0.3rem }
 }

@@ -4,8 +4,7 @@ import ./controls
 import ./editor
 import ./game
 import ./pasture
-import ./pointer
-import ./rules/plan { longest_rope, rope_step, shortest_rope }
+import ./slider { Slider }
 import ./survey
 import ./words { in_meters, no_score }
 
@@ -16,7 +15,11 @@ pub view Planner() {
       if game.is_borrowed { {no_score} }
     </p>
   </div>
-  <RopeControl/>
+  <Slider
+    rope={editor.draft.rope}
+    on.set={editor.set_rope(value)}
+    on.cancel={controls.end(:touch_canceled)}
+  />
   <FenceStock/>
 }
 
@@ -48,50 +51,6 @@ view FenceStock() {
     <button class="small" disabled={game.plan.fences.is_empty()} on.click={editor.remove_fence()}>
       <Icon name={icons.eraser}/>
       if editor.selected is none { "Remove last" } else { "Remove selected" }
-    </button>
-  </div>
-}
-
-view RopeControl() {
-  // A slider jumps as soon as a finger lands on it, though that may turn out to scroll or pinch.
-  // One that lands while another is scrolling sends no pointer events, so this goes by touches.
-  var is_touched = false
-
-  rope = editor.draft.rope
-
-  <div class="rope">
-    <p class="caption"><label for="rope">"Rope"</label><b id="rope-length">{in_meters(rope)}</b></p>
-    <button
-      class="icon"
-      aria-label="Shorter rope"
-      disabled={rope <= shortest_rope}
-      on.click={editor.set_rope(game.plan.rope - rope_step)}
-    >
-      <Icon name={icons.minus}/>
-    </button>
-    <input
-      id="rope"
-      type="range"
-      min={shortest_rope}
-      max={longest_rope}
-      step={rope_step}
-      value={rope}
-      aria-valuetext={in_meters(rope)}
-      on.input={if @is_touched { editor.slide_rope(value) } else { editor.set_rope(value) }}
-      on.pointerdown={if event.touch and not pointer.is_pinch { editor.hold_rope() }}
-      on.pointerup={editor.release_rope()}
-      on.pointercancel={controls.end(:touch_canceled)}
-      on.touchstart={@is_touched = true}
-      on.touchend={@is_touched = false}
-      on.touchcancel={@is_touched = false}
-    />
-    <button
-      class="icon"
-      aria-label="Longer rope"
-      disabled={rope >= longest_rope}
-      on.click={editor.set_rope(game.plan.rope + rope_step)}
-    >
-      <Icon name={icons.plus}/>
     </button>
   </div>
 }

@@ -13,7 +13,7 @@ const finger_leeway = 18.0
 var pressed_id = 0
 
 // Whether the latest press joined a finger that was already down, anywhere on the page.
-pub var is_pinch = false
+var is_pinch = false
 
 task watch_for_pinches {
   document.on_pointerdown(press => count_fingers(press), capture: true)
