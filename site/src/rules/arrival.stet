@@ -20,7 +20,7 @@ pub fn receive(edit history: History, level: Level, next: Step) -> Bool {
 
   claim if not result { identical(history, old history) and had_plan }
   claim if not result and next.layout is some(layout) and is_sound(layout) {
-    had.layout is some(before) and are_alike(before, layout)
+    are_alike(layout_in(old history.current), layout)
   }
 
   claim if result { history.current == next.write() }

@@ -12,9 +12,15 @@ pub fn steps_key(level: Level) -> Text {
   if level.kind is :mine(_) { level.id() } else { score_key(level) }
 }
 
+// This doesn't ask Level.layout, so that a slip there can't change the code and its claim together.
+spec fn is_laid_out_as(level: Level, layout: Layout) -> Bool {
+  level.kind == :mine(layout) or (level.kind is :friends(sent, _) and sent == layout)
+}
+
 // Two gardens share a best score only if they have the same id, and the same allowance and things.
 pub proof fn a_score_keeps_to_its_layout(a: Level, b: Level, first: Layout, second: Layout) {
-  require a.layout() == first and b.layout() == second and is_sound(first) and is_sound(second)
+  require is_laid_out_as(a, first) and is_sound(first)
+  require is_laid_out_as(b, second) and is_sound(second)
   claim if score_key(a) == score_key(b) { a.id() == b.id() and are_alike(first, second) }
 
   joined_parts_match(a.id(), name_of(first), ':', b.id(), name_of(second))
