@@ -1,5 +1,6 @@
 // The garden on the screen, and all that follows from it and the plan there. Either of those may be
 // partway through a drag.
+import ./controls
 import ./editor
 import ./game
 import ./landscaper
@@ -7,7 +8,6 @@ import ./rules/fans { fans_of }
 import ./rules/homemade { my_garden }
 import ./rules/lawn { Lawn }
 import ./rules/temptation
-import ./controls
 
 pub live level = if controls.is_laying_out { my_garden(landscaper.draft) } else { game.level }
 pub live garden = @level.garden
